@@ -1,0 +1,99 @@
+// What all connections share: the villages, and an outbox for each client. A change runs on a
+// draft, so a command that's refused or panics leaves no trace.
+import shared_state { SharedState, Table, Tx, Visitor }
+import tasks
+import ./command { Command }
+import ./refusal { Refusal }
+import ./village { ClientId, Village }
+
+pub const max_outbox_size = 64 << 10  // A client that falls further behind is disconnected.
+const output_added = tasks.Notify.new()
+
+pub shared port Shared = SharedState<State>
+
+// What a client has yet to be sent. If `is_last` is set, its connection ends after that.
+pub data Outbox { text: Text = "", is_last: Bool = false }
+
+type Client { village: Text? = none, outbox: Outbox = Outbox {} }
+
+// A village lasts only while someone is connected to it, so the listener's limit on connections
+// bounds both tables.
+pub type State {
+  clients: Table<ClientId, Client> = Table(),
+  villages: Table<Text, Village> = Table(),
+  clients_seen: Int = 0,
+}
+
+fn State.visit_tables(edit self, edit visitor: Visitor) {
+  @clients.visit(edit visitor)
+  @villages.visit(edit visitor)
+}
+
+pub fn new() -> SharedState<State> { shared_state.new(State {}, State.visit_tables) }
+
+// Wakes when something is added to this client's outbox.
+pub fn output_signal(client: ClientId) -> tasks.Notify { output_added.derive(Int(client)) }
+
+pub fn State.connect(edit self, edit tx: Tx) -> ClientId {
+  @clients_seen += 1
+  client = ClientId(@clients_seen)
+  @clients.put(client, Client {})
+  @tell(edit tx, client, "Welcome to Who Holds the Stick. Type: join NAME [VILLAGE]")
+  client
+}
+
+// This runs as a cleanup, which may be repeated, so the client may be gone already.
+pub fn State.disconnect(edit self, edit tx: Tx, client: ClientId) {
+  if @home_of(client) is some(home) {
+    @villages.at_to_edit(home).leave(client)
+    @deliver_mail(edit tx, home)
+    if @villages.at(home).is_deserted() { @villages.remove(home) }
+  }
+
+  @clients.remove(client)
+}
+
+pub fn State.run(edit self, edit tx: Tx, client: ClientId, order: Command) fails Refusal {
+  match order {
+    :blank => {}
+    :quit => @dismiss(edit tx, client, "Farewell.")
+    :join(name, home) => {
+      if @is_seated(client) { fail Refusal.already_seated }
+      @villages.get_or_insert(home, Village(home)).join(client, name)
+      @clients.at_to_edit(client).village = home
+    }
+  }
+
+  if @home_of(client) is some(home) { @deliver_mail(edit tx, home) }
+}
+
+fn State.home_of(self, client: ClientId) -> Text? { @clients.get(client)?.village }
+
+pub fn State.is_seated(self, client: ClientId) -> Bool { @home_of(client) is not none }
+
+fn State.deliver_mail(edit self, edit tx: Tx, home: Str) {
+  mail = @villages.at_to_edit(home).take_mail()
+  for letter in mail { @tell(edit tx, letter.to, letter.text) }
+}
+
+pub fn State.tell(edit self, edit tx: Tx, client: ClientId, text: Str) {
+  edit outbox = @clients.at_to_edit(client).outbox
+  if outbox.is_last { return }
+  outbox.is_last = outbox.text.size + text.size > max_outbox_size
+  outbox.text.add(if outbox.is_last { "! You fell too far behind." } else { text })
+  outbox.text.add("\n")
+  tx.wake_all(output_signal(client))
+}
+
+// Ends a client's connection after one last message.
+fn State.dismiss(edit self, edit tx: Tx, client: ClientId, text: Str) {
+  @tell(edit tx, client, text)
+  @clients.at_to_edit(client).outbox.is_last = true
+}
+
+pub fn State.has_output(self, client: ClientId) -> Bool { @clients.at(client).outbox.text != "" }
+
+pub fn State.take_outbox(edit self, client: ClientId) -> Outbox {
+  edit outbox = @clients.at_to_edit(client).outbox
+  Outbox { text: replace(edit outbox.text, ""), is_last: outbox.is_last }
+}

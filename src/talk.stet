@@ -1,0 +1,77 @@
+// Handles one connection: it runs each line that arrives, and sends what's in its outbox.
+import net
+import shared_state
+import tasks
+import server/listener
+import ./command
+import ./refusal { Refusal }
+import ./state { Shared }
+import ./village { ClientId }
+
+const max_line_size = 512
+
+pub const options: listener.Options = listener.Options {
+  idle_timeout: 10m,  // This is long enough to read the rules before joining.
+  shutdown_timeout: 4s,
+  files_per_connection: 0,
+  memory_per_connection: 3 * state.max_outbox_size,
+  limits: tasks.Limits { cpu: :per_slice(10s), memory: 4 << 20 },
+}
+
+// However the connection ends, even in a panic, its Visit is dropped, and the village is told.
+unique type Visit { client: ClientId } cleanup disconnect(client)
+
+fn disconnect(client: ClientId) {
+  shared_state.change(Shared, (all, tx) => all.disconnect(edit tx, client))
+}
+
+pub fn handle_connection(edit connection: listener.Connection) {
+  visit = Visit { client: shared_state.change(Shared, (all, tx) => all.connect(edit tx)) }
+  loop {
+    outbox = shared_state.change(Shared, (all, _) => all.take_outbox(visit.client))
+    connection.send(outbox.text)
+    if outbox.is_last { return }
+
+    // A player with a seat may only listen for a long time. TCP keepalive drops a dead one.
+    if shared_state.read(Shared, all => all.is_seated(visit.client)) {
+      connection.idle_timeout = forever
+    }
+
+    if next_line(edit connection, visit.client) is some(line) {
+      run_line(visit.client, line) catch reason { refuse(visit.client, reason) }
+    }
+  }
+}
+
+// Waits for a line, but returns none as soon as there's something to send.
+fn next_line(edit connection: listener.Connection, client: ClientId) -> List<u8>? {
+  connection.mark_idle()
+  connection.read_line_or(
+    max_line_size,
+    state.output_signal(client),
+    () => shared_state.read(Shared, all => all.has_output(client)),
+  ) catch :too_long {
+    connection.skip_line()
+    refuse(client, :too_long)
+    none
+  }
+}
+
+fn run_line(client: ClientId, line: [u8]) {
+  order = command.parse(line)
+  shared_state.change(Shared, (all, tx) => all.run(edit tx, client, order))
+}
+
+fn refuse(client: ClientId, reason: Refusal) {
+  shared_state.change(Shared, (all, tx) => all.tell(edit tx, client, "! {reason.message}"))
+}
+
+// The listener calls this whenever a connection ends, unless handle_connection returned normally.
+pub fn send_goodbye(socket: net.Conn, reason: listener.EndReason) {
+  match reason {
+    :full => _ = Net.write(socket, "! The server is full. Try again later.\n")
+    :draining => _ = Net.write(socket, "! The server is shutting down.\n")
+    :idle => _ = Net.write(socket, "! You were silent for too long.\n")
+    :too_long | :stopped(_) | :closed | :aborted => {}
+  }
+}
