@@ -7,4 +7,6 @@ pub table Refusal | message: Str {
   already_seated  | "You already have a seat."
   name_taken      | "Someone in that village has that name."
   village_full    | "That village is full. Found another: join NAME VILLAGE"
+  keeping_stick   | "Hand the stick to someone else."
+  already_heard   | "They have already held the stick this round."
 }

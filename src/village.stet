@@ -1,7 +1,6 @@
 // One village: who has a seat there, and who is told what.
 import ./refusal { Refusal }
-
-const max_villagers = 8
+import ./stick { max_villagers }
 
 // Identifies one connection, and is never reused.
 pub type ClientId = distinct Int
