@@ -1,12 +1,14 @@
 // Each reason that a command can be refused, and what the player is told.
-pub table Refusal | message: Str {
-  unprintable     | "Send plain UTF-8 text, with no control characters."
-  too_long        | "That line is too long."
-  unknown_command | "That isn't a command."
-  join_usage      | "Type: join NAME [VILLAGE]. Each is 1 to 16 letters (a-z) or digits."
-  already_seated  | "You already have a seat."
-  name_taken      | "Someone in that village has that name."
-  village_full    | "That village is full. Found another: join NAME VILLAGE"
-  keeping_stick   | "Hand the stick to someone else."
-  already_heard   | "They have already held the stick this round."
+pub table Refusal     | message: Str {
+  unprintable         | "Send plain UTF-8 text, with no control characters."
+  too_long            | "That line is too long."
+  unknown_command     | "That isn't a command."
+  join_usage          | "Type: join NAME [VILLAGE]. Each is 1 to 16 letters (a-z) or digits."
+  already_seated      | "You already have a seat."
+  name_taken          | "Someone in that village has that name."
+  village_full        | "That village is full. Found another: join NAME VILLAGE"
+  keeping_stick       | "Hand the stick to someone else."
+  already_heard       | "They have already held the stick this round."
+  no_such_point       | "No argument has that number yet."
+  bargain_with_itself | "A bargain has to name a proposal other than its target."
 }

@@ -1,0 +1,76 @@
+// The proposals, and the arguments played so far. Both are "points": the proposals are numbered
+// from 0, and the arguments follow them in the order that they were played.
+import ./refusal { Refusal }
+import ./standing { Standing }
+
+pub const proposal_count = 4
+
+pub type Proposal = Int where 0 <= it < proposal_count
+
+// How a card is played. Each objects to its target, and they differ in what objects to them.
+pub type Tactic =
+  | evidence                   // nothing, until it's answered
+  | quarrel                    // its own target
+  | bargain(unless: Proposal)  // a proposal that the speaker names
+
+pub data Argument { speaker: Size, tactic: Tactic, target: Size }
+
+pub type Debate { pub readonly arguments: List<Argument> = [] }
+  // Each argument objects to a proposal or to an earlier argument.
+  claim every at, argument in @arguments { argument.target < proposal_count + at }
+
+pub fn Debate.point_count(self) -> Size { proposal_count + @arguments.size }
+
+// Returns none for a proposal.
+pub fn Debate.argument_at(self, point: Size) -> Argument? { @arguments.get(point - proposal_count) }
+
+pub spec fn Debate.admits(self, tactic: Tactic, target: Size) -> Bool {
+  target < @point_count() and not (tactic is :bargain(unless) and unless == target)
+}
+
+pub fn Debate.add(edit self, argument: Argument) fails Refusal {
+  claim succeeds == (old self).admits(argument.tactic, argument.target)
+  claim @arguments == if succeeds { old @arguments + [argument] } else { old @arguments }
+
+  if argument.target >= @point_count() { fail Refusal.no_such_point }
+
+  // That would be a quarrel, which has a card of its own.
+  if argument.tactic is :bargain(unless) and unless == argument.target {
+    fail Refusal.bargain_with_itself
+  }
+
+  @arguments.push(argument)
+}
+
+// The point that objects to an argument from the moment it's played. Only these lead from an
+// earlier point to a later one, so every circle runs through one.
+fn Argument.weakness(self) -> Size? {
+  match @tactic {
+    :evidence => none
+    :quarrel => @target
+    :bargain(unless) => unless
+  }
+}
+
+pub fn Debate.objects(self, from: Size, to: Size) -> Bool {
+  (@argument_at(from) is some(attacker) and attacker.target == to)
+    or (@argument_at(to) is some(attacked) and attacked.weakness() == from)
+}
+
+// Lists, for each point, the points that object to it.
+pub fn Debate.objectors(self) -> List<List<Size>> {
+  claim result.size == @point_count() and standing.is_well_formed(result)
+  claim every to, against in result {
+    every from in 0..@point_count() { against.has(from) == @objects(from, to) }
+  }
+
+  points = List.filled_by(@point_count(), point => Size(point))
+  points.map(to => points.filter(from => @objects(from, to)))
+}
+
+// Says how each point stands, beginning with the proposals.
+pub fn Debate.standings(self) -> List<Standing> {
+  claim result.size == @point_count()
+
+  standing.judge(@objectors())
+}
