@@ -1,0 +1,69 @@
+// What each villager secretly wants, and what it's worth.
+import random { Rng }
+import ./debate { proposal_count }
+import ./standing { Standing }
+import ./stick { Headcount }
+
+// Everyone has one of each, so nobody is dealt an easier game. A deadlock is the easiest result to
+// get, and no two choices of hopes add up to the same score.
+pub table Hope | wants: Standing | points: u8 {
+  dearest      | :stands         | 7
+  dreaded      | :fallen         | 6
+  liked        | :stands         | 5
+  stalled      | :deadlocked     | 3
+}
+
+// One villager's hope for each proposal.
+pub type Hopes = [Hope; proposal_count]
+
+// No rotation of one of these wants the same results as any other.
+const patterns: [Hopes; 3] = [
+  [:dearest, :liked, :dreaded, :stalled],
+  [:liked, :dearest, :stalled, :dreaded],
+  [:dearest, :dreaded, :liked, :stalled],
+]
+
+pub spec fn all_differ(dealt: [Hopes]) -> Bool {
+  dealt.all_distinct(hopes => (hopes[0].wants, hopes[1].wants, hopes[2].wants, hopes[3].wants))
+}
+
+// Deals all the rotations of one pattern before any of the next, so that every proposal has
+// friends, enemies and someone who would stall it.
+pub fn deal(headcount: Headcount, edit rng: Rng) -> List<Hopes> {
+  claim result.size == headcount
+
+  // No two villagers hope for the same results.
+  claim all_differ(result)
+
+  first = rng.below(patterns.size)
+  shift = rng.below(proposal_count)
+  var dealt = List.filled_by(
+    headcount,
+    n => rotate(patterns[(first + n / proposal_count) % patterns.size], n + shift),
+  )
+  rng.shuffle(edit dealt)
+  dealt
+}
+
+fn rotate(pattern: Hopes, steps: Size) -> Hopes {
+  var hopes = pattern
+  for at in 0..proposal_count { hopes[at] = pattern[(at + steps) % proposal_count] }
+  hopes
+}
+
+// `standings` begins with the proposals' results.
+pub fn score(hopes: Hopes, standings: [Standing]) -> Int {
+  require standings.size >= proposal_count
+  claim result == range_list(0, proposal_count)
+    .sum(at => if standings[at] == hopes[at].wants { Int(hopes[at].points) } else { 0 })
+
+  // Nobody scores for nothing, or goes unrewarded for a hope that came true.
+  claim (result > 0) == any at in 0..proposal_count { standings[at] == hopes[at].wants }
+
+  var total = 0
+  for at, hope in hopes {
+    if standings[at] == hope.wants { total += hope.points }
+  }
+
+  total
+}
