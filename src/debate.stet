@@ -19,6 +19,8 @@ pub type Debate { pub readonly arguments: List<Argument> = [] }
   // Each argument objects to a proposal or to an earlier argument.
   claim every at, argument in @arguments { argument.target < proposal_count + at }
 
+pub fn Debate.new() -> Debate { Debate {} }
+
 pub fn Debate.point_count(self) -> Size { proposal_count + @arguments.size }
 
 // Returns none for a proposal.

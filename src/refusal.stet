@@ -11,4 +11,9 @@ pub table Refusal     | message: Str {
   already_heard       | "They have already held the stick this round."
   no_such_point       | "No argument has that number yet."
   bargain_with_itself | "A bargain has to name a proposal other than its target."
+  no_meeting          | "No meeting is under way. To open one, type: start"
+  not_your_turn       | "You don't hold the stick."
+  already_played      | "You've played your card for this turn. Now pass the stick."
+  no_such_card        | "You have no card of that kind left."
+  choose_next         | "Say who is heard next: pass NAME"
 }

@@ -1,0 +1,138 @@
+// The rules of one game: who may do what, when it ends and who wins.
+import ./debate { Argument, Debate, Tactic }
+import ./hopes { Hopes }
+import ./refusal { Refusal }
+import ./stick { Stick }
+
+pub const round_count = 4
+
+// Everyone starts with this hand. It has a card to spare, so there's a choice in the last round.
+pub table Card | copies: Size {
+  evidence     | 3
+  quarrel      | 1
+  bargain      | 1
+}
+
+pub table card_for(tactic: Tactic) -> Card {
+  :evidence   => :evidence
+  :quarrel    => :quarrel
+  :bargain(_) => :bargain
+}
+
+pub type Phase = may_play | has_played | over
+
+pub type Meeting {
+  pub readonly stick: Stick,
+  pub readonly debate: Debate = Debate(),
+  pub readonly phase: Phase = :may_play,
+  dealt: List<Hopes>,
+}
+  claim @dealt.size == @stick.headcount and hopes.all_differ(@dealt)
+
+  // It ends only after the last turn of the last round.
+  claim @stick.round() <= round_count
+  claim if @phase is :over { @stick.round() == round_count and @stick.is_closing_round() }
+
+pub fn Meeting.new(take dealt: List<Hopes>, opener: Size) -> Meeting {
+  proved require hopes.all_differ(dealt)
+
+  Meeting { stick: Stick(dealt.size, opener), dealt }
+}
+
+// Until the meeting is over, these are for that villager's eyes only.
+pub fn Meeting.hopes_of(self, seat: Size) -> Hopes { @dealt[seat] }
+
+pub fn Meeting.cards_left(self, seat: Size, card: Card) -> Int {
+  card.copies
+    - @debate.arguments.count(each => each.speaker == seat and card_for(each.tactic) == card)
+}
+
+pub fn Meeting.is_last_turn(self) -> Bool {
+  @stick.round() == round_count and @stick.is_closing_round()
+}
+
+spec fn Meeting.is_turn_of(self, seat: Int) -> Bool {
+  @phase is not :over and seat == @stick.holder()
+}
+
+fn Meeting.check_turn(self, seat: Size) {
+  if @phase is :over { fail Refusal.no_meeting }
+  if seat != @stick.holder() { fail Refusal.not_your_turn }
+}
+
+pub fn Meeting.play(edit self, argument: Argument) fails Refusal {
+  // Only the holder plays, once in a turn, and from their own hand.
+  claim succeeds
+    == ((old self).is_turn_of(argument.speaker)
+      and old @phase is :may_play
+      and (old self).cards_left(argument.speaker, card_for(argument.tactic)) > 0
+      and (old @debate).admits(argument.tactic, argument.target))
+  claim if succeeds {
+    @debate.arguments == old @debate.arguments + [argument] and @phase is :has_played
+  }
+
+  claim if fails { identical(self, old self) }
+  claim identical(@stick, old @stick) and @dealt == old @dealt
+
+  @check_turn(argument.speaker)
+  if @phase is :has_played { fail Refusal.already_played }
+  if @cards_left(argument.speaker, card_for(argument.tactic)) <= 0 { fail Refusal.no_such_card }
+  @debate.add(argument)
+  @phase = :has_played
+}
+
+// Ends the turn of `seat`. They needn't say who is `next` if there's only one choice. After the
+// last turn, nobody is.
+pub fn Meeting.pass(edit self, seat: Size, next: Size?) fails Refusal {
+  claim if succeeds { (old self).is_turn_of(seat) } else { identical(self, old self) }
+  claim identical(@debate, old @debate) and @dealt == old @dealt
+
+  // The speaker chooses who is heard next.
+  claim if (old self).is_turn_of(seat) and not (old self).is_last_turn() and next is some(chosen) {
+    succeeds == (old @stick).can_go_to(chosen)
+      and if succeeds { @stick.holder() == chosen and @phase is :may_play }
+  }
+
+  claim if (old self).is_turn_of(seat) and (old self).is_last_turn() {
+    succeeds and @phase is :over
+  }
+
+  @check_turn(seat)
+  if @is_last_turn() {
+    @phase = :over
+    return
+  }
+
+  @stick.hand_to(next else @only_candidate())
+  @phase = :may_play
+}
+
+fn Meeting.only_candidate(self) -> Size {
+  [only] = @stick.candidates() else fail Refusal.choose_next
+  only
+}
+
+fn Meeting.score_of(self, seat: Size) -> Int { hopes.score(@dealt[seat], @debate.standings()) }
+
+pub data Placing { seat: Size, score: Int }
+
+// Lists everyone, beginning with the winner. Speaking late is an advantage, so a tie goes to
+// whoever spoke earlier in the last round.
+pub fn Meeting.placings(self) -> List<Placing> {
+  require @phase is :over
+  claim result.size == @stick.headcount
+  claim every seat in 0..@stick.headcount {
+    any placing in result { placing.seat == seat }
+  }
+
+  claim every placing in result { placing.score == @score_of(placing.seat) }
+
+  // Nobody is beaten by someone with fewer points.
+  claim every at, ahead in result {
+    every behind in result[at..] { ahead.score >= behind.score }
+  }
+
+  @stick.heard
+    .map(seat => Placing { seat, score: @score_of(seat) })
+    .sorted_by(placing => -placing.score)
+}

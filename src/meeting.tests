@@ -1,0 +1,61 @@
+// Seat 0 opens.
+fn meeting_of_four() -> Meeting {
+  dealt: List<Hopes> = [
+    [:dearest, :liked, :dreaded, :stalled],
+    [:liked, :dreaded, :stalled, :dearest],
+    [:dreaded, :stalled, :dearest, :liked],
+    [:stalled, :dearest, :liked, :dreaded],
+  ]
+  Meeting(dealt, 0)
+}
+
+fn Meeting.object(edit self, speaker: Size, tactic: Tactic, target: Size) {
+  @play(Argument { speaker, tactic, target })
+}
+
+// Passes to the highest seat that may have the stick, until the meeting is over.
+fn Meeting.pass_to_the_end(edit self) {
+  while @phase is not :over { @pass(@stick.holder(), @stick.candidates().last()) }
+}
+
+test "only the holder plays or passes, and plays once" {
+  var game = meeting_of_four()
+  expect game.object(1, :evidence, 0) fails :not_your_turn
+  expect game.pass(1, 2) fails :not_your_turn
+  game.object(0, :evidence, 0)
+  expect game.object(0, :evidence, 1) fails :already_played
+}
+
+test "a card is spent by playing it" {
+  var game = meeting_of_four()
+  game.object(0, :quarrel, 0)
+  for seat in 0..4 { game.pass(seat, (seat + 1) % 4) }
+  expect game.object(0, :quarrel, 1) fails :no_such_card
+  expect game.cards_left(0, :evidence) == 3 and game.cards_left(1, :quarrel) == 1
+}
+
+test "the next speaker has to be named unless only one is left" {
+  var game = meeting_of_four()
+  game.pass(0, 3)
+  expect game.pass(3, none) fails :choose_next
+  game.pass(3, 1)
+  game.pass(1, none)
+  expect game.stick.holder() == 2
+}
+
+test "after four rounds the decisions are final, and are scored" {
+  var game = meeting_of_four()
+  game.object(0, :evidence, 2)
+  game.pass_to_the_end()
+  expect game.stick.past_rounds.size == 3
+  expect game.object(each(0..4), :evidence, 0) fails :no_meeting
+  expect game.placings().map(each => (each.seat, each.score)) == [(0, 18), (1, 12), (3, 7), (2, 5)]
+}
+
+test "a tie goes to whoever spoke earlier in the last round" {
+  var game = meeting_of_four()
+  game.pass_to_the_end()
+  expect game.stick.heard == [3, 2, 1, 0]
+  expect game.placings().map(each => (each.seat, each.score))
+    == [(3, 12), (2, 12), (1, 12), (0, 12)]
+}
