@@ -1,0 +1,72 @@
+import ./debate { Tactic }
+import ./hopes { Hopes }
+
+fn game_of_four() -> Game {
+  dealt: List<Hopes> = [
+    [:dearest, :liked, :dreaded, :stalled],
+    [:liked, :dreaded, :stalled, :dearest],
+    [:dreaded, :stalled, :dearest, :liked],
+    [:stalled, :dearest, :liked, :dreaded],
+  ]
+  agenda =
+    ["Bridge", "Geese", "Bell", "Marsh"].map(title => Topic { title, subject: "", objections: [] })
+  Game { meeting: Meeting(dealt, 0), names: ["Ann", "Bob", "Cy", "Di"], agenda }
+}
+
+fn Game.pass_left(edit self) {
+  holder = @meeting.stick.holder()
+  @meeting.pass(holder, (holder + 1) % 4)
+}
+
+// Takes a whole turn, and returns what everyone is told of the card.
+fn Game.take_turn(edit self, tactic: Tactic, target: Size) -> Text {
+  before = @meeting.debate.standings()
+  @meeting.play(Argument { speaker: @meeting.stick.holder(), tactic, target })
+  @pass_left()
+  @latest_play("No!", before)
+}
+
+test "a play is told with everything that it changed" {
+  var game = game_of_four()
+  expect game.take_turn(:bargain(1), 0)
+    == "Ann plays bargain against A, unless B: \"No!\"\n  Argument 1 falls."
+  expect game.take_turn(:evidence, 1)
+    == "Bob plays evidence against B: \"No!\"\n  Argument 2 stands. 1 stands. B falls. A falls."
+}
+
+test "the board puts each argument under its target" {
+  var game = game_of_four()
+  _ = game.take_turn(:evidence, 2)
+  _ = game.take_turn(:bargain(0), 2)
+  _ = game.take_turn(:quarrel, 4)
+  expect game.situation(0) == """
+      stands      A. Bridge                        (7 to you if it stands)
+      stands      B. Geese                         (5 to you if it stands)
+      deadlocked  C. Bell                          (6 to you if it falls)
+      deadlocked     1. Ann's evidence
+      deadlocked       3. Cy's quarrel
+      fallen         2. Bob's bargain, unless A
+      stands      D. Marsh                         (3 to you if it is deadlocked)
+    Your cards: 2 evidence, 1 quarrel, 1 bargain.
+    Di holds the stick.
+    """
+}
+
+test "the results reveal everyone's hopes" {
+  var game = game_of_four()
+  _ = game.take_turn(:evidence, 2)
+  while game.meeting.phase is not :over { game.pass_left() }
+  expect game.results() == """
+    == The village has decided ==
+      stands      A. Bridge
+      stands      B. Geese
+      fallen      C. Bell
+      stands      D. Marsh
+    The scores, and what each had hoped for:
+      Ann  18  A stands +7   B stands +5   C fallen +6   D deadlocked
+      Bob  12  A stands +5   B fallen      C deadlocked  D stands +7
+      Di    7  A deadlocked  B stands +7   C stands      D fallen
+      Cy    5  A fallen      B deadlocked  C stands      D stands +5
+    Ann wins! To meet again, type: start
+    """
+}
