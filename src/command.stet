@@ -1,10 +1,19 @@
 // Reads the lines that players type.
+import ./debate { Proposal, Tactic, proposal_count }
+import ./meeting { Card }
 import ./refusal { Refusal }
 
 const max_name_size = 16
 const default_village = "Greenhollow"
 
-pub type Command = blank | quit | join(name: Text, village: Text)
+pub type Command = blank | quit | join(name: Text, village: Text) | act(Action)
+
+// What a player can do once they have a seat.
+pub type Action =
+  | start
+  | board
+  | play(tactic: Tactic, target: Size, words: Text?)
+  | pass(next: Text?)
 
 pub fn parse(line: [u8]) -> Command fails Refusal {
   text = (line.utf8() else fail Refusal.unprintable).replace("\t", " ")
@@ -17,6 +26,10 @@ pub fn parse(line: [u8]) -> Command fails Refusal {
     "" => :blank
     "quit" if rest.is_empty() => :quit
     "join" => parse_join(rest) else fail Refusal.join_usage
+    "start" if rest.is_empty() => :act(:start)
+    "board" => :act(:board)
+    "play" => :act(parse_play(rest) else fail Refusal.play_usage)
+    "pass" => :act(parse_pass(rest) else fail Refusal.pass_usage)
     else => fail Refusal.unknown_command
   }
 }
@@ -31,6 +44,41 @@ fn parse_join(text: Str) -> Command? {
   match text.words().list() {
     [name] => :join(try parse_name(name), default_village)
     [name, village] => :join(try parse_name(name), try parse_name(village))
+    else => none
+  }
+}
+
+fn parse_play(text: Str) -> Action? {
+  (card, after_card) = split_word(text)
+  (label, rest) = split_word(after_card)
+  target = try parse_point(label)
+  match try Card.from_name(card.lower_ascii()) {
+    :evidence => :play(:evidence, target, own_words(rest))
+    :quarrel => :play(:quarrel, target, own_words(rest))
+    :bargain => {
+      (keyword, condition) = split_word(rest)
+      if keyword.lower_ascii() != "unless" { return none }
+      (letter, words) = split_word(condition)
+      :play(:bargain(try Proposal.of(try parse_point(letter))), target, own_words(words))
+    }
+  }
+}
+
+fn own_words(text: Str) -> Text? {
+  if text.is_empty() { none } else { text }
+}
+
+// Reads a proposal's letter or an argument's number.
+fn parse_point(word: Str) -> Size? {
+  if word.size == 1 and "ABCD".find_bytes(word.upper_ascii()) is some(proposal) { return proposal }
+  number = try u16.of(try word.parse_digits(10))
+  if number == 0 { none } else { proposal_count + Int(number) - 1 }
+}
+
+fn parse_pass(text: Str) -> Action? {
+  match text.lower_ascii().words().list() {
+    [] => :pass(none)
+    [name] | ["to", name] => :pass(try parse_name(name))
     else => none
   }
 }

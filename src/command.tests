@@ -13,3 +13,29 @@ test "a line that could garble a terminal is refused" {
   expect parse(each("join a\rb", "join \u{1b}[2J", "join \u{202e}a")) fails :unprintable
   expect parse([0xff]) fails :unprintable
 }
+
+expect parse("play evidence d") == :act(:play(:evidence, 3, none))
+expect parse("Play Quarrel 1  Not  so, Zoë!") == :act(:play(:quarrel, 4, "Not  so, Zoë!"))
+expect parse("play bargain 12 unless B") == :act(:play(:bargain(1), 15, none))
+
+test "a play needs a card and a target, and a bargain needs a proposal too" {
+  rest = each(
+    "",
+    "A",
+    "evidence",
+    "evidence E",
+    "evidence AB",
+    "evidence 0",
+    "evidence -1",
+    "evidence 9223372036854775807",
+    "bargain A",
+    "bargain A B",
+    "bargain A unless 1",
+  )
+  expect parse("play {rest}") fails :play_usage
+}
+
+expect parse("pass") == :act(:pass(none))
+expect parse("pass bob") == :act(:pass("Bob"))
+expect parse("pass to bob") == :act(:pass("Bob"))
+expect parse("pass bob cy") fails :pass_usage

@@ -64,3 +64,72 @@ test "a shutdown tells the players, and doesn't wait for them" with scenarios {
     expect receive("Ann") == "! The server is shutting down.\n"
   })
 }
+
+const four: List<Text> = ["Ann", "Bob", "Cy", "Di"]
+
+// Starts a meeting of those four, and returns them with the holder of the stick first.
+fn open_meeting() -> List<Text> {
+  for name in four { _ = send(name, "join {name}") }
+  _ = send("Ann", "start")
+  holder = four.filter(name => send(name, "board").contains("> You hold the stick."))
+  expect holder.size == 1
+  holder + four.filter(name => not holder.has(name))
+}
+
+test "a meeting needs four, and nobody joins or restarts it once it has begun" with scenarios {
+  with_server(() => {
+    expect send("Eve", "start").contains("! Take a seat first")
+    for name in four[..3] { _ = send(name, "join {name}") }
+    expect send("Cy", "start") == "! A meeting needs at least four villagers.\n"
+    expect send("Cy", "play evidence A").starts_with("! No meeting is under way.")
+
+    expect send("Di", "join di").ends_with("type: start\n")
+    expect send("Di", "start").contains("== Round 1 of 4 ==")
+    expect send("Di", "start") == "! The meeting has already begun.\n"
+    expect send("Eve", "join eve").starts_with("! That village is in a meeting.")
+  })
+}
+
+test "a meeting is played to its scores, and then the village meets again" with scenarios {
+  with_server(() => {
+    order = open_meeting()
+    [a, b, c, d] = order else panic("four are seated")
+    expect send(b, "play evidence A") == "! You don't hold the stick.\n"
+    expect send(a, "play evidence 1") == "! No argument has that number yet.\n"
+    expect send(a, "play evidence A Too dear") == """
+      {a} plays evidence against A: "Too dear"
+        Argument 1 stands. A falls.
+      > Now pass to {b} or {c} or {d}.
+
+      """
+    expect send(a, "pass eve") == "! Nobody here has that name.\n"
+    expect send(a, "pass {b}") == "{a} hands the stick to {b}.\n"
+    expect send(b, "play quarrel 1").contains("1 is deadlocked. A is deadlocked.")
+    expect send(b, "pass {a}") == "! They have already held the stick this round.\n"
+
+    for turn in 1..15 {
+      expect not send(order[turn % 4], "pass {order[(turn + 1) % 4]}").contains("\n!")
+    }
+
+    expect send(d, "play evidence 1").ends_with("A stands.\n> Now pass to close the meeting.\n")
+    expect send(d, "pass").contains("{a} wins the tie")
+    expect receive(b).contains("== The village has decided ==")
+    expect send(b, "start").contains("Your cards: 3 evidence, 1 quarrel, 1 bargain.")
+  })
+}
+
+test "when everyone starts and plays twice at once, one card is played" with scenarios {
+  with_server(() => {
+    for name in four { _ = send(name, "join {name}") }
+    replies = simulate(
+      only: [],
+      () => tasks.map(
+        four,
+        name => send(name, "start\nplay evidence A\nplay evidence B") + receive(name),
+      ),
+    )
+    for reply in replies {
+      expect reply.count("calls the meeting to order") == 1 and reply.count(" plays evidence") == 1
+    }
+  })
+}

@@ -16,4 +16,11 @@ pub table Refusal     | message: Str {
   already_played      | "You've played your card for this turn. Now pass the stick."
   no_such_card        | "You have no card of that kind left."
   choose_next         | "Say who is heard next: pass NAME"
+  play_usage          | "Type: play evidence A, play quarrel 2, or play bargain A unless B"
+  pass_usage          | "Type: pass NAME"
+  not_seated          | "Take a seat first: join NAME [VILLAGE]"
+  doors_closed        | "That village is in a meeting. Wait, or found another: join NAME VILLAGE"
+  already_meeting     | "The meeting has already begun."
+  too_few             | "A meeting needs at least four villagers."
+  no_such_villager    | "Nobody here has that name."
 }

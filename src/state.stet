@@ -62,6 +62,10 @@ pub fn State.run(edit self, edit tx: Tx, client: ClientId, order: Command) fails
       @villages.get_or_insert(home, Village(home)).join(client, name)
       @clients.at_to_edit(client).village = home
     }
+    :act(action) => {
+      home = @home_of(client) else fail Refusal.not_seated
+      @villages.at_to_edit(home).act(client, action)
+    }
   }
 
   if @home_of(client) is some(home) { @deliver_mail(edit tx, home) }

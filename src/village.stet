@@ -1,6 +1,13 @@
 // One village: who has a seat there, and who is told what.
+import random { Rng }
+import ./command { Action }
+import ./debate { Argument }
+import ./hopes
+import ./lore
+import ./meeting { Meeting }
 import ./refusal { Refusal }
-import ./stick { max_villagers }
+import ./stick { max_villagers, min_villagers }
+import ./view { Game }
 
 // Identifies one connection, and is never reused.
 pub type ClientId = distinct Int
@@ -8,27 +15,104 @@ pub type ClientId = distinct Int
 // Lines for one client, without the last line's ending.
 pub data Letter { to: ClientId, text: Text }
 
-type Villager { name: Text, client: ClientId }
+// `client` is none for someone who has left during a meeting. Their seat is kept until it ends.
+type Villager { name: Text, client: ClientId? }
 
-pub type Village { name: Text, villagers: List<Villager> = [], mail: List<Letter> = [] }
+pub type Village {
+  name: Text,
+  villagers: List<Villager> = [],  // by seat
+  game: Game? = none,
+  mail: List<Letter> = [],
+}
 
 pub fn Village.new(name: Str) -> Village { Village { name } }
 
-pub fn Village.is_deserted(self) -> Bool { @villagers.is_empty() }
+pub fn Village.is_deserted(self) -> Bool { @villagers.all(villager => villager.client is none) }
 
 // Returns what the village has said since the last call.
 pub fn Village.take_mail(edit self) -> List<Letter> { replace(edit @mail, []) }
 
 pub fn Village.join(edit self, client: ClientId, name: Str) {
+  if @game is not none { fail Refusal.doors_closed }
   if @names().has(name) { fail Refusal.name_taken }
   if @villagers.size >= max_villagers { fail Refusal.village_full }
   @villagers.push(Villager { name, client })
   @announce("{name} joins {@name}. Here now: {@names().join(", ")}.")
+  if @villagers.size >= min_villagers { @announce("When everyone is here, type: start") }
 }
 
 pub fn Village.leave(edit self, client: ClientId) {
-  villager = @villagers.remove(@seat_of(client))
-  @announce("{villager.name} leaves.")
+  seat = @seat_of(client)
+  @villagers[seat].client = none
+  @announce("{@villagers[seat].name} leaves.")
+  if @game is none { @free_empty_seats() }
+}
+
+fn Village.free_empty_seats(edit self) {
+  @villagers.retain(villager => villager.client is not none)
+}
+
+pub fn Village.act(edit self, client: ClientId, action: Action) {
+  seat = @seat_of(client)
+  match action {
+    :start => @start(seat)
+    :board => @tell(seat, @current().situation(seat))
+    :play(tactic, target, words) => @play(Argument { speaker: seat, tactic, target }, words)
+    :pass(none) => @pass(seat, none)
+    :pass(some(name)) => @pass(seat, @names().find(name) else fail Refusal.no_such_villager)
+  }
+}
+
+fn Village.current(self) -> edit Game fails Refusal { @game else fail Refusal.no_meeting }
+
+fn Village.start(edit self, seat: Size) {
+  if @game is not none { fail Refusal.already_meeting }
+  if @villagers.size < min_villagers { fail Refusal.too_few }
+
+  // The hopes have a generator of their own, so that nothing public can give them away.
+  var secret_rng = fresh_rng(), public_rng = fresh_rng()
+  @game = Game {
+    meeting: Meeting(
+      hopes.deal(@villagers.size, edit secret_rng),
+      public_rng.below(@villagers.size),
+    ),
+    names: @names(),
+    agenda: lore.draw_agenda(edit public_rng),
+  }
+
+  @announce(
+    "{@villagers[seat].name} calls the meeting to order. Your secret hopes are in brackets."
+  )
+  @announce(@current().round_heading())
+  for viewer in 0..@villagers.size { @tell(viewer, @current().situation(viewer)) }
+}
+
+fn fresh_rng() -> Rng { random.new(Random.bytes(8).load_le64(0)) }
+
+fn Village.play(edit self, argument: Argument, own_words: Text?) {
+  before = @current().meeting.debate.standings()
+  @current().meeting.play(argument)
+
+  var rng = fresh_rng()
+  words = own_words else lore.words_for(argument, @current().agenda, edit rng)
+  @announce(@current().latest_play(words, before))
+  @tell(argument.speaker, @current().prompt())
+}
+
+fn Village.pass(edit self, seat: Size, next: Size?) {
+  @current().meeting.pass(seat, next)
+  game = @current()
+  if game.meeting.phase is :over {
+    @announce("{game.names[seat]} lays down the stick.\n{game.results()}")
+    @game = none
+    @free_empty_seats()
+    return
+  }
+
+  @announce("{game.names[seat]} hands the stick to {game.holder_name()}.")
+  if game.meeting.stick.heard.size == 1 { @announce(game.round_heading()) }
+  holder = game.meeting.stick.holder()
+  @tell(holder, game.situation(holder))
 }
 
 fn Village.names(self) -> List<Text> { @villagers.map(villager => villager.name) }
@@ -39,7 +123,7 @@ fn Village.seat_of(self, client: ClientId) -> Size {
 }
 
 fn Village.tell(edit self, seat: Size, text: Str) {
-  @mail.push(Letter { to: @villagers[seat].client, text })
+  if @villagers[seat].client is some(to) { @mail.push(Letter { to, text }) }
 }
 
 fn Village.announce(edit self, text: Str) {

@@ -1,0 +1,53 @@
+import ./debate { Tactic }
+import ./stick { Headcount }
+
+// Seat n has client n. The seed decides the hopes, and nothing else.
+fn village_in_meeting(headcount: Headcount, seed: u64) -> Village {
+  var village = Village("Oak"), secret_rng = random.new(seed), public_rng = random.new(0)
+  for seat in 0..headcount { village.join(ClientId(seat), "P{seat}") }
+  village.game = Game {
+    meeting: Meeting(hopes.deal(headcount, edit secret_rng), 0),
+    names: village.names(),
+    agenda: lore.draw_agenda(edit public_rng),
+  }
+
+  _ = village.take_mail()
+  village
+}
+
+// Returns all that seat 0 learns from someone's action.
+fn Village.overheard(edit self, seat: Size, action: Action) -> List<Text> {
+  @act(ClientId(seat), action) catch reason { @tell(seat, reason.message) }
+  @take_mail().filter(letter => letter.to == ClientId(0)).map(letter => letter.text)
+}
+
+test "until the scores, what I'm told doesn't depend on the others' hopes" (
+  headcount: Headcount,
+  turns: [(Tactic, u8, u8); 32],
+) {
+  var one = village_in_meeting(headcount, 0), seed: u64 = 1
+  var other = village_in_meeting(headcount, seed)
+  while one.current().meeting.hopes_of(0) != other.current().meeting.hopes_of(0)
+      or one.current().meeting.hopes_of(1) == other.current().meeting.hopes_of(1) {
+    seed += 1
+    other = village_in_meeting(headcount, seed)
+  }
+
+  for (tactic, target, next) in turns {
+    now = copy one.current().meeting
+    holder = now.stick.holder()
+    play = Action.play(tactic, Int(target) % now.debate.point_count(), "No!")
+    expect one.overheard(holder, play) == other.overheard(holder, play)
+    for seat in [0, holder] {
+      expect one.overheard(seat, :board) == other.overheard(seat, :board)
+    }
+
+    candidates = now.stick.candidates()
+    pass = Action.pass("P{candidates[Int(next) % candidates.size]}")
+    is_same = one.overheard(holder, pass) == other.overheard(holder, pass)
+    expect is_same != now.is_last_turn()
+    if now.is_last_turn() { break }
+  }
+
+  expect one.game is none
+}
