@@ -5,16 +5,20 @@ import tasks
 import server/listener
 import ./state { Shared }
 import ./talk
+import ./timekeeper
+
+type TurnLimit = Duration where it >= 1s, "has to be at least 1s"
 
 // Serves Who Holds the Stick, a village debate game.
 data Options is cli.Cli {
-  listen: net.Address,  // where players connect
+  listen: net.Address,   // where players connect
+  turn: TurnLimit = 2m,  // how long a player may hold the stick
 }
 
 // The exit code is 2 for a bad option, and 1 for any other failure.
 fn main() {
-  Options { listen: address } = cli.read<Options>("stick")
-  with Shared = state.new() {
+  Options { listen: address, turn } = cli.read<Options>("stick")
+  with Shared = state.new(turn) {
     has_listened = listener.serve(
       address.host,
       address.port,
@@ -22,6 +26,7 @@ fn main() {
       port => Console.line("listening on {address.line_with_port(port)}"),
       connection => talk.handle_connection(edit connection),
       talk.send_goodbye,
+      background: timekeeper.run,
     )
     if not has_listened { tasks.quit(1) }
   }

@@ -1,6 +1,6 @@
 // These tests run the real main on a simulated network and clock.
 import tasks
-import server/scenarios { checkpoint, send_sigterm, wait, write_bytes }
+import server/scenarios { checkpoint, close, send_sigterm, wait, write_bytes }
 
 fn with_server(scenario: fn()) {
   scenarios.run(main, settings: ["--listen", "127.0.0.1:8090"], scenario)
@@ -131,5 +131,44 @@ test "when everyone starts and plays twice at once, one card is played" with sce
     for reply in replies {
       expect reply.count("calls the meeting to order") == 1 and reply.count(" plays evidence") == 1
     }
+  })
+}
+
+test "a holder who dawdles loses the stick after two minutes, however busy they are"
+    with scenarios {
+  with_server(() => {
+    [holder, other, ..] = open_meeting() else panic("four are seated")
+    wait(110s)
+    _ = send(holder, "play evidence A\nboard")
+    expect not receive(other).contains("run out of time")
+    wait(12s)
+    expect receive(other).starts_with("{holder} has run out of time.\n{holder} hands the stick to")
+    expect send(holder, "pass {other}").ends_with("! You don't hold the stick.\n")
+  })
+}
+
+test "those who left still hold the stick once a round, briefly, and lose their seats at the end"
+    with scenarios {
+  with_server(() => {
+    _ = open_meeting()
+    for name in four[1..] { close(name) }
+    wait((31s * 3 + 121s) * 4, jumps: 900)
+    heard = receive("Ann")
+    rounds = heard.split_text("== Round").list()
+    expect rounds.size == 4
+    for round in rounds {
+      expect four.all(name => round.count("{name} has run out of time.") == 1)
+    }
+
+    expect heard.contains("== The village has decided ==")
+    expect send("Eve", "join eve").ends_with("Here now: Ann, Eve.\n")
+  })
+}
+
+test "a meeting that everyone has left is forgotten" with scenarios {
+  with_server(() => {
+    for name in open_meeting() { close(name) }
+    wait(1s)
+    expect send("Eve", "join eve").ends_with("Here now: Eve.\n")
   })
 }

@@ -19,6 +19,7 @@ type Client { village: Text? = none, outbox: Outbox = Outbox {} }
 // A village lasts only while someone is connected to it, so the listener's limit on connections
 // bounds both tables.
 pub type State {
+  turn_limit: Duration,
   clients: Table<ClientId, Client> = Table(),
   villages: Table<Text, Village> = Table(),
   clients_seen: Int = 0,
@@ -29,7 +30,9 @@ fn State.visit_tables(edit self, edit visitor: Visitor) {
   @villages.visit(edit visitor)
 }
 
-pub fn new() -> SharedState<State> { shared_state.new(State {}, State.visit_tables) }
+pub fn new(turn_limit: Duration) -> SharedState<State> {
+  shared_state.new(State { turn_limit }, State.visit_tables)
+}
 
 // Wakes when something is added to this client's outbox.
 pub fn output_signal(client: ClientId) -> tasks.Notify { output_added.derive(Int(client)) }
@@ -59,7 +62,7 @@ pub fn State.run(edit self, edit tx: Tx, client: ClientId, order: Command) fails
     :quit => @dismiss(edit tx, client, "Farewell.")
     :join(name, home) => {
       if @is_seated(client) { fail Refusal.already_seated }
-      @villages.get_or_insert(home, Village(home)).join(client, name)
+      @villages.get_or_insert(home, Village(home, @turn_limit)).join(client, name)
       @clients.at_to_edit(client).village = home
     }
     :act(action) => {
@@ -69,6 +72,17 @@ pub fn State.run(edit self, edit tx: Tx, client: ClientId, order: Command) fails
   }
 
   if @home_of(client) is some(home) { @deliver_mail(edit tx, home) }
+}
+
+pub fn State.overdue_villages(self, now: MonotonicTime) -> List<Text> {
+  @villages.keys_where((_, each) => each.is_overdue(now))
+}
+
+// The village may have moved on, or been deserted, since it was found to be overdue.
+pub fn State.end_overdue_turn(edit self, edit tx: Tx, home: Str) {
+  if not @villages.has(home) { return }
+  @villages.at_to_edit(home).end_overdue_turn()
+  @deliver_mail(edit tx, home)
 }
 
 fn State.home_of(self, client: ClientId) -> Text? { @clients.get(client)?.village }

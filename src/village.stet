@@ -9,25 +9,33 @@ import ./refusal { Refusal }
 import ./stick { max_villagers, min_villagers }
 import ./view { Game }
 
+// How long the stick waits for a holder who isn't connected.
+const absence_limit = 30s
+
 // Identifies one connection, and is never reused.
 pub type ClientId = distinct Int
 
 // Lines for one client, without the last line's ending.
 pub data Letter { to: ClientId, text: Text }
 
-// `client` is none for someone who has left during a meeting. Their seat is kept until it ends.
-type Villager { name: Text, client: ClientId? }
+// Someone who leaves during a meeting keeps their seat until it ends.
+type Presence = here(ClientId) | away(since: MonotonicTime)
+type Villager { name: Text, presence: Presence }
 
 pub type Village {
   name: Text,
+  turn_limit: Duration,
   villagers: List<Villager> = [],  // by seat
   game: Game? = none,
+  turn_began: MonotonicTime? = none,
   mail: List<Letter> = [],
 }
 
-pub fn Village.new(name: Str) -> Village { Village { name } }
+pub fn Village.new(name: Str, turn_limit: Duration) -> Village { Village { name, turn_limit } }
 
-pub fn Village.is_deserted(self) -> Bool { @villagers.all(villager => villager.client is none) }
+pub fn Village.is_deserted(self) -> Bool {
+  @villagers.all(villager => villager.presence is :away(_))
+}
 
 // Returns what the village has said since the last call.
 pub fn Village.take_mail(edit self) -> List<Letter> { replace(edit @mail, []) }
@@ -36,20 +44,20 @@ pub fn Village.join(edit self, client: ClientId, name: Str) {
   if @game is not none { fail Refusal.doors_closed }
   if @names().has(name) { fail Refusal.name_taken }
   if @villagers.size >= max_villagers { fail Refusal.village_full }
-  @villagers.push(Villager { name, client })
+  @villagers.push(Villager { name, presence: :here(client) })
   @announce("{name} joins {@name}. Here now: {@names().join(", ")}.")
   if @villagers.size >= min_villagers { @announce("When everyone is here, type: start") }
 }
 
 pub fn Village.leave(edit self, client: ClientId) {
   seat = @seat_of(client)
-  @villagers[seat].client = none
+  @villagers[seat].presence = :away(Clock.monotonic())
   @announce("{@villagers[seat].name} leaves.")
   if @game is none { @free_empty_seats() }
 }
 
 fn Village.free_empty_seats(edit self) {
-  @villagers.retain(villager => villager.client is not none)
+  @villagers.retain(villager => villager.presence is :here(_))
 }
 
 pub fn Village.act(edit self, client: ClientId, action: Action) {
@@ -85,6 +93,7 @@ fn Village.start(edit self, seat: Size) {
   )
   @announce(@current().round_heading())
   for viewer in 0..@villagers.size { @tell(viewer, @current().situation(viewer)) }
+  @start_clock()
 }
 
 fn fresh_rng() -> Rng { random.new(Random.bytes(8).load_le64(0)) }
@@ -105,6 +114,7 @@ fn Village.pass(edit self, seat: Size, next: Size?) {
   if game.meeting.phase is :over {
     @announce("{game.names[seat]} lays down the stick.\n{game.results()}")
     @game = none
+    @turn_began = none
     @free_empty_seats()
     return
   }
@@ -113,17 +123,40 @@ fn Village.pass(edit self, seat: Size, next: Size?) {
   if game.meeting.stick.heard.size == 1 { @announce(game.round_heading()) }
   holder = game.meeting.stick.holder()
   @tell(holder, game.situation(holder))
+  @start_clock()
+}
+
+fn Village.start_clock(edit self) {
+  @turn_began = Clock.monotonic()
+  @tell(@current().meeting.stick.holder(), "> You have {@turn_limit}.")
+}
+
+pub fn Village.is_overdue(self, now: MonotonicTime) -> Bool {
+  game = @game else return false
+  began = @turn_began else panic("the clock runs throughout a meeting")
+  now - began >= @turn_limit
+    or (@villagers[game.meeting.stick.holder()].presence is :away(since)
+      and now - max(began, since) >= absence_limit)
+}
+
+// Passes the stick at random, for a holder whose time is up.
+pub fn Village.end_overdue_turn(edit self) {
+  if not @is_overdue(Clock.monotonic()) { return }
+  holder = @current().meeting.stick.holder()
+  candidates = @current().meeting.stick.candidates()
+  @announce("{@villagers[holder].name} has run out of time.")
+  @pass(holder, candidates[Random.below(candidates.size)])
 }
 
 fn Village.names(self) -> List<Text> { @villagers.map(villager => villager.name) }
 
 fn Village.seat_of(self, client: ClientId) -> Size {
-  @villagers.find_where(villager => villager.client == client)
+  @villagers.find_where(villager => villager.presence == :here(client))
     else panic("a client is only sent to the village where it has a seat")
 }
 
 fn Village.tell(edit self, seat: Size, text: Str) {
-  if @villagers[seat].client is some(to) { @mail.push(Letter { to, text }) }
+  if @villagers[seat].presence is :here(to) { @mail.push(Letter { to, text }) }
 }
 
 fn Village.announce(edit self, text: Str) {

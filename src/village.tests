@@ -3,7 +3,7 @@ import ./stick { Headcount }
 
 // Seat n has client n. The seed decides the hopes, and nothing else.
 fn village_in_meeting(headcount: Headcount, seed: u64) -> Village {
-  var village = Village("Oak"), secret_rng = random.new(seed), public_rng = random.new(0)
+  var village = Village("Oak", 2m), secret_rng = random.new(seed), public_rng = random.new(0)
   for seat in 0..headcount { village.join(ClientId(seat), "P{seat}") }
   village.game = Game {
     meeting: Meeting(hopes.deal(headcount, edit secret_rng), 0),

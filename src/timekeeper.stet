@@ -1,0 +1,18 @@
+// Keeps the stick moving when its holder is silent or gone.
+import shared_state
+import tasks
+import ./state { Shared }
+
+pub fn run() {
+  while tasks.sleep(1s) is :woke {
+    now = Clock.monotonic()
+    for home in shared_state.read(Shared, all => all.overdue_villages(now)) {
+      // A bug in one village mustn't end the others' games.
+      tasks.isolated(
+        () => shared_state.change(Shared, (all, tx) => all.end_overdue_turn(edit tx, home))
+      ) catch e {
+        Log.line("couldn't end an overdue turn: {e}")
+      }
+    }
+  }
+}
