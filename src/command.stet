@@ -6,7 +6,12 @@ import ./refusal { Refusal }
 const max_name_size = 16
 const default_village = "Greenhollow"
 
-pub type Command = blank | quit | join(name: Text, village: Text) | act(Action)
+pub type Command =
+  | blank
+  | quit
+  | join(name: Text, village: Text)
+  | rejoin(village: Text, key: Text)
+  | act(Action)
 
 // What a player can do once they have a seat.
 pub type Action =
@@ -26,6 +31,7 @@ pub fn parse(line: [u8]) -> Command fails Refusal {
     "" => :blank
     "quit" if rest.is_empty() => :quit
     "join" => parse_join(rest) else fail Refusal.join_usage
+    "rejoin" => parse_rejoin(rest) else fail Refusal.rejoin_usage
     "start" if rest.is_empty() => :act(:start)
     "board" => :act(:board)
     "play" => :act(parse_play(rest) else fail Refusal.play_usage)
@@ -46,6 +52,11 @@ fn parse_join(text: Str) -> Command? {
     [name, village] => :join(try parse_name(name), try parse_name(village))
     else => none
   }
+}
+
+fn parse_rejoin(text: Str) -> Command? {
+  [village, key] = text.words().list() else return none
+  :rejoin(try parse_name(village), key)
 }
 
 fn parse_play(text: Str) -> Action? {

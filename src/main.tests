@@ -13,10 +13,13 @@ fn send(player: Str, line: Str) -> Text {
 
 fn receive(player: Str) -> Text { write_bytes(player, "", 200ms).bytes().utf8_lossy() }
 
+// Drops the two lines about the random key, which begin the reply to a join.
+fn after_key(reply: Str) -> Text { reply.split('\n').list()[2..].join("\n") }
+
 test "villagers see who comes and goes, in their own village only" with scenarios {
   with_server(() => {
     expect receive("Ann").starts_with("Welcome to Who Holds the Stick.")
-    expect send("Ann", "join ann") == "Ann joins Greenhollow. Here now: Ann.\n"
+    expect after_key(send("Ann", "join ann")) == "Ann joins Greenhollow. Here now: Ann.\n"
     expect send("Ann", "join ann oak") == "! You already have a seat.\n"
     expect send("Bob", "join ANN").ends_with("! Someone in that village has that name.\n")
     expect send("other", "join ann oak").ends_with("Ann joins Oak. Here now: Ann.\n")
@@ -40,7 +43,7 @@ test "a mistyped or overlong line is refused, and the connection carries on" wit
     _ = receive("Ann")
     expect send("Ann", "jion ann").starts_with("! That isn't a command.")
     expect send("Ann", "x".repeat(5000)) == "! That line is too long.\n"
-    expect send("Ann", "join ann\r").starts_with("Ann joins")
+    expect after_key(send("Ann", "join ann\r")).starts_with("Ann joins")
   })
 }
 
@@ -170,5 +173,45 @@ test "a meeting that everyone has left is forgotten" with scenarios {
     for name in open_meeting() { close(name) }
     wait(1s)
     expect send("Eve", "join eve").ends_with("Here now: Eve.\n")
+  })
+}
+
+// Seats Ann, and returns the line that would bring her back.
+fn seat_ann() -> Text {
+  send("Ann", "join ann").lines().first_where(line => line.starts_with("  rejoin"))
+    else panic("no key")
+}
+
+test "a key brings a villager back to the same hopes, and nothing else does" with scenarios {
+  with_server(() => {
+    ticket = seat_ann()
+    _ = open_meeting()
+    board = send("Ann", "board")
+    close("Ann")
+
+    expect send("thief", "join ann").contains("! That village is in a meeting.")
+    for guess in [ticket[..ticket.size - 1], ticket.replace("Greenhollow", "Oak")[..]] {
+      reply = write_bytes(guess, "{guess}\nboard\n", 1s)
+      expect reply.is_closed()
+        and reply.bytes().ends_with("! No seat is being kept for that key.\n")
+    }
+
+    expect send("Bob", ticket) == "Ann leaves.\n! You already have a seat.\n"
+    expect send("Ann", ticket).ends_with("{board}Ann is back.\n")
+    expect receive("Bob") == "Ann is back.\n"
+  })
+}
+
+test "when several connections bring one key at once, one ends up with the seat" with scenarios {
+  with_server(() => {
+    ticket = seat_ann()
+    _ = send("Bob", "join bob")
+    replies = simulate(
+      only: [],
+      () => tasks.map_index(3, i => send("again{i}", ticket) + receive("again{i}")),
+    )
+    expect replies.count(reply => reply.contains("rejoined from somewhere else")) == 2
+    expect receive("Ann").ends_with("You have rejoined from somewhere else.\n")
+    expect receive("Bob") == ""
   })
 }

@@ -23,4 +23,5 @@ pub table Refusal     | message: Str {
   already_meeting     | "The meeting has already begun."
   too_few             | "A meeting needs at least four villagers."
   no_such_villager    | "Nobody here has that name."
+  rejoin_usage        | "Type the line that you were given when you joined: rejoin VILLAGE KEY"
 }

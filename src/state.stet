@@ -8,6 +8,7 @@ import ./village { ClientId, Village }
 
 pub const max_outbox_size = 64 << 10  // A client that falls further behind is disconnected.
 const output_added = tasks.Notify.new()
+const wrong_key = "! No seat is being kept for that key."
 
 pub shared port Shared = SharedState<State>
 
@@ -65,6 +66,7 @@ pub fn State.run(edit self, edit tx: Tx, client: ClientId, order: Command) fails
       @villages.get_or_insert(home, Village(home, @turn_limit)).join(client, name)
       @clients.at_to_edit(client).village = home
     }
+    :rejoin(home, key) => @rejoin(edit tx, client, home, key)
     :act(action) => {
       home = @home_of(client) else fail Refusal.not_seated
       @villages.at_to_edit(home).act(client, action)
@@ -72,6 +74,21 @@ pub fn State.run(edit self, edit tx: Tx, client: ClientId, order: Command) fails
   }
 
   if @home_of(client) is some(home) { @deliver_mail(edit tx, home) }
+}
+
+fn State.rejoin(edit self, edit tx: Tx, client: ClientId, home: Str, key: Str) {
+  if @is_seated(client) { fail Refusal.already_seated }
+  edit place = @villages.get_to_edit(home) else return @dismiss(edit tx, client, wrong_key)
+  match place.rejoin(client, key) {
+    :wrong_key => return @dismiss(edit tx, client, wrong_key)
+    :resumed => {}
+    :took_over(previous) => {
+      @clients.at_to_edit(previous).village = none
+      @dismiss(edit tx, previous, "You have rejoined from somewhere else.")
+    }
+  }
+
+  @clients.at_to_edit(client).village = home
 }
 
 pub fn State.overdue_villages(self, now: MonotonicTime) -> List<Text> {

@@ -1,5 +1,7 @@
 // One village: who has a seat there, and who is told what.
+import codec
 import random { Rng }
+import sha256
 import ./command { Action }
 import ./debate { Argument }
 import ./hopes
@@ -20,7 +22,7 @@ pub data Letter { to: ClientId, text: Text }
 
 // Someone who leaves during a meeting keeps their seat until it ends.
 type Presence = here(ClientId) | away(since: MonotonicTime)
-type Villager { name: Text, presence: Presence }
+type Villager { name: Text, key: Text, presence: Presence }
 
 pub type Village {
   name: Text,
@@ -44,9 +46,30 @@ pub fn Village.join(edit self, client: ClientId, name: Str) {
   if @game is not none { fail Refusal.doors_closed }
   if @names().has(name) { fail Refusal.name_taken }
   if @villagers.size >= max_villagers { fail Refusal.village_full }
-  @villagers.push(Villager { name, presence: :here(client) })
+
+  key = codec.hex(Random.bytes(16))
+  @villagers.push(Villager { name, key, presence: :here(client) })
+  @tell(@seat_of(client), "If you're cut off in a meeting, come back with:\n  rejoin {@name} {key}")
   @announce("{name} joins {@name}. Here now: {@names().join(", ")}.")
   if @villagers.size >= min_villagers { @announce("When everyone is here, type: start") }
+}
+
+pub type Return = wrong_key | resumed | took_over(from: ClientId)
+
+// A key works even if its seat looks taken, since a dead connection can linger for minutes.
+pub fn Village.rejoin(edit self, client: ClientId, key: Str) -> Return {
+  seat = @villagers.find_where(villager => sha256.constant_time_eq(villager.key, key))
+    else return :wrong_key
+  before = replace(edit @villagers[seat].presence, :here(client))
+  if @game is some(game) { @tell(seat, game.situation(seat)) }
+
+  if before is :here(previous) {
+    @tell(seat, "You have {@villagers[seat].name}'s seat again.")
+    return :took_over(previous)
+  }
+
+  @announce("{@villagers[seat].name} is back.")
+  :resumed
 }
 
 pub fn Village.leave(edit self, client: ClientId) {
