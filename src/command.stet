@@ -8,6 +8,8 @@ const default_village = "Greenhollow"
 
 pub type Command =
   | blank
+  | help
+  | rules
   | quit
   | join(name: Text, village: Text)
   | rejoin(village: Text, key: Text)
@@ -17,6 +19,8 @@ pub type Command =
 pub type Action =
   | start
   | board
+  | who
+  | say(Text)
   | play(tactic: Tactic, target: Size, words: Text?)
   | pass(next: Text?)
 
@@ -29,11 +33,15 @@ pub fn parse(line: [u8]) -> Command fails Refusal {
   (verb, rest) = split_word(text)
   match verb.lower_ascii() {
     "" => :blank
+    "help" | "?" => :help
+    "rules" => :rules
     "quit" if rest.is_empty() => :quit
     "join" => parse_join(rest) else fail Refusal.join_usage
     "rejoin" => parse_rejoin(rest) else fail Refusal.rejoin_usage
     "start" if rest.is_empty() => :act(:start)
     "board" => :act(:board)
+    "who" => :act(:who)
+    "say" => :act(:say(own_words(rest) else fail Refusal.say_usage))
     "play" => :act(parse_play(rest) else fail Refusal.play_usage)
     "pass" => :act(parse_pass(rest) else fail Refusal.pass_usage)
     else => fail Refusal.unknown_command

@@ -215,3 +215,37 @@ test "when several connections bring one key at once, one ends up with the seat"
     expect receive("Bob") == ""
   })
 }
+
+test "anyone can read the help and the rules" with scenarios {
+  with_server(() => {
+    expect send("visitor", "help").contains("play bargain A unless B")
+    expect send("visitor", "rules").contains("A circle with no outside answer is deadlocked.")
+  })
+}
+
+test "talk stays in its village, and a flood of it is held back" with scenarios {
+  with_server(() => {
+    _ = send("Cy", "join cy oak")
+    for name in ["Ann", "Bob"] { _ = send(name, "join {name}") }
+    expect send("Bob", "who") == "In Greenhollow: Ann, Bob.\n"
+    expect send("Ann", "say Hear me!\n".repeat(50)).count("! Catch your breath") == 40
+    expect receive("Bob") == "Ann says: Hear me!\n".repeat(10)
+    expect receive("Cy") == ""
+
+    wait(1s)
+    expect send("Ann", "say Sorry.") == "Ann says: Sorry.\n"
+  })
+}
+
+test "a player who stops reading is dropped, and delays nobody" with scenarios {
+  with_server(() => {
+    for name in ["Deaf", "Ann"] { _ = send(name, "join {name}") }
+    speech = "x".repeat(500)
+    for _ in 0..25 {
+      expect send("Ann", "say {speech}\n".repeat(10)).count("Ann says: {speech}\n") == 10
+      wait(10s)
+    }
+
+    expect send("Ann", "who").ends_with("In Greenhollow: Ann.\n")
+  })
+}

@@ -2,7 +2,7 @@
 pub table Refusal     | message: Str {
   unprintable         | "Send plain UTF-8 text, with no control characters."
   too_long            | "That line is too long."
-  unknown_command     | "That isn't a command."
+  unknown_command     | "That isn't a command. Type `help`, or to talk: say WORDS"
   join_usage          | "Type: join NAME [VILLAGE]. Each is 1 to 16 letters (a-z) or digits."
   already_seated      | "You already have a seat."
   name_taken          | "Someone in that village has that name."
@@ -24,4 +24,6 @@ pub table Refusal     | message: Str {
   too_few             | "A meeting needs at least four villagers."
   no_such_villager    | "Nobody here has that name."
   rejoin_usage        | "Type the line that you were given when you joined: rejoin VILLAGE KEY"
+  say_usage           | "Type: say WORDS"
+  out_of_breath       | "Catch your breath before you say more."
 }

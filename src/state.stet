@@ -3,6 +3,7 @@
 import shared_state { SharedState, Table, Tx, Visitor }
 import tasks
 import ./command { Command }
+import ./help
 import ./refusal { Refusal }
 import ./village { ClientId, Village }
 
@@ -42,7 +43,7 @@ pub fn State.connect(edit self, edit tx: Tx) -> ClientId {
   @clients_seen += 1
   client = ClientId(@clients_seen)
   @clients.put(client, Client {})
-  @tell(edit tx, client, "Welcome to Who Holds the Stick. Type: join NAME [VILLAGE]")
+  @tell(edit tx, client, help.welcome)
   client
 }
 
@@ -60,6 +61,8 @@ pub fn State.disconnect(edit self, edit tx: Tx, client: ClientId) {
 pub fn State.run(edit self, edit tx: Tx, client: ClientId, order: Command) fails Refusal {
   match order {
     :blank => {}
+    :help => @tell(edit tx, client, help.commands)
+    :rules => @tell(edit tx, client, help.rules)
     :quit => @dismiss(edit tx, client, "Farewell.")
     :join(name, home) => {
       if @is_seated(client) { fail Refusal.already_seated }

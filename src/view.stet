@@ -80,6 +80,24 @@ fn Game.hand(self, seat: Size) -> Text {
   Card.all.map(card => "{@meeting.cards_left(seat, card)} {card.name}").join(", ")
 }
 
+// Shows where the stick has been this round, and the cards that everyone has left.
+pub fn Game.roll_call(self) -> Text {
+  var rows = List<List<Text>>()
+  for seat, name in @names {
+    turn = if seat == @meeting.stick.holder() {
+      "holds the stick"
+    } else if @meeting.stick.heard.has(seat) {
+      "has been heard"
+    } else {
+      "is waiting"
+    }
+
+    rows.push(["", name, turn, @hand(seat)])
+  }
+
+  "{@round_heading()}\n{unicode.format_table(rows, []).trim_end()}"
+}
+
 // All that a villager needs to choose a move.
 pub fn Game.situation(self, viewer: Size) -> Text {
   holder = if viewer == @meeting.stick.holder() {

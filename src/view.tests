@@ -70,3 +70,15 @@ test "the results reveal everyone's hopes" {
     Ann wins! To meet again, type: start
     """
 }
+
+test "the roll call shows who has been heard, and their cards" {
+  var game = game_of_four()
+  _ = game.take_turn(:quarrel, 2)
+  expect game.roll_call() == """
+    == Round 1 of 4 ==
+      Ann  has been heard   3 evidence, 0 quarrel, 1 bargain
+      Bob  holds the stick  3 evidence, 1 quarrel, 1 bargain
+      Cy   is waiting       3 evidence, 1 quarrel, 1 bargain
+      Di   is waiting       3 evidence, 1 quarrel, 1 bargain
+    """
+}

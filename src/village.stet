@@ -1,6 +1,7 @@
 // One village: who has a seat there, and who is told what.
 import codec
 import random { Rng }
+import rate_limit { Bucket, BucketLimit }
 import sha256
 import ./command { Action }
 import ./debate { Argument }
@@ -14,6 +15,9 @@ import ./view { Game }
 // How long the stick waits for a holder who isn't connected.
 const absence_limit = 30s
 
+// Without this, one player's chatter could overflow the others' outboxes and disconnect them.
+const chat_limit = BucketLimit { n: 1, per: 1s, burst: 10 }
+
 // Identifies one connection, and is never reused.
 pub type ClientId = distinct Int
 
@@ -22,7 +26,7 @@ pub data Letter { to: ClientId, text: Text }
 
 // Someone who leaves during a meeting keeps their seat until it ends.
 type Presence = here(ClientId) | away(since: MonotonicTime)
-type Villager { name: Text, key: Text, presence: Presence }
+type Villager { name: Text, key: Text, presence: Presence, breath: Bucket }
 
 pub type Village {
   name: Text,
@@ -48,7 +52,8 @@ pub fn Village.join(edit self, client: ClientId, name: Str) {
   if @villagers.size >= max_villagers { fail Refusal.village_full }
 
   key = codec.hex(Random.bytes(16))
-  @villagers.push(Villager { name, key, presence: :here(client) })
+  breath = Bucket.full(chat_limit, Clock.monotonic())
+  @villagers.push(Villager { name, key, presence: :here(client), breath })
   @tell(@seat_of(client), "If you're cut off in a meeting, come back with:\n  rejoin {@name} {key}")
   @announce("{name} joins {@name}. Here now: {@names().join(", ")}.")
   if @villagers.size >= min_villagers { @announce("When everyone is here, type: start") }
@@ -88,6 +93,9 @@ pub fn Village.act(edit self, client: ClientId, action: Action) {
   match action {
     :start => @start(seat)
     :board => @tell(seat, @current().situation(seat))
+    :who =>
+      @tell(seat, @game.map(game => game.roll_call()) else "In {@name}: {@names().join(", ")}.")
+    :say(words) => @say(seat, words)
     :play(tactic, target, words) => @play(Argument { speaker: seat, tactic, target }, words)
     :pass(none) => @pass(seat, none)
     :pass(some(name)) => @pass(seat, @names().find(name) else fail Refusal.no_such_villager)
@@ -95,6 +103,14 @@ pub fn Village.act(edit self, client: ClientId, action: Action) {
 }
 
 fn Village.current(self) -> edit Game fails Refusal { @game else fail Refusal.no_meeting }
+
+fn Village.say(edit self, seat: Size, words: Str) {
+  if @villagers[seat].breath.try_take(chat_limit, Clock.monotonic()) is not :allowed {
+    fail Refusal.out_of_breath
+  }
+
+  @announce("{@villagers[seat].name} says: {words}")
+}
 
 fn Village.start(edit self, seat: Size) {
   if @game is not none { fail Refusal.already_meeting }

@@ -1,0 +1,45 @@
+// What the server tells a newcomer.
+
+pub const welcome = """
+  Welcome to Who Holds the Stick.
+  Take a seat with `join NAME`, or type `rules` or `help`.
+  """
+
+pub const commands = """
+  join NAME [VILLAGE]      take a seat, in Greenhollow or a village that you name
+  rejoin VILLAGE KEY       return to your seat after being cut off
+  start                    open the meeting, once four to eight are seated
+  board                    see the debate, your hopes and your cards
+  who                      see who has been heard, and what cards they hold
+  say WORDS                plead, promise or lie, at any time
+  rules, help, quit
+  While you hold the stick:
+  play evidence A          object to a proposal (A-D) or an argument (1, 2, ...)
+  play quarrel 2           object to something that objects right back
+  play bargain A unless B  object to A, unless proposal B stands
+                           (add your own words after any play, if you like)
+  pass NAME                end your turn, and choose who is heard next
+  """
+
+pub const rules = """
+  The village has four proposals to settle. You secretly hope that two will stand,
+  one will fall and one will end in deadlock. Nobody else wants quite what you do.
+
+  There are four rounds, and everyone holds the stick once in each. The holder may
+  play one card against a proposal or an earlier argument, and then hands the stick
+  to someone who hasn't had it this round. The last to speak picks anyone else to
+  open the next round.
+
+  A proposal or an argument stands when every objection to it has fallen, and falls
+  when a standing one attacks it. A circle with no outside answer is deadlocked.
+
+  You have five cards for the whole meeting:
+    3 evidence  A plain objection, which stands until someone answers it.
+    1 quarrel   Its target objects back, so they're deadlocked until one is felled.
+    1 bargain   A proposal of your choice objects to it, so it only stands if that
+                proposal falls. Take a rival's favourite hostage to protect yours.
+
+  Each hope that has come true at the end scores its points, and the most points
+  win. A tie goes to whoever spoke earlier in the last round. So work out who your
+  friends are, and save the last word for them.
+  """
