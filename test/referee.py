@@ -1,0 +1,127 @@
+#!/usr/bin/env python3
+"""Plays many whole meetings at once against the built server, over real sockets.
+
+Each board and score is compared with a referee that's written from the spec's words.
+"""
+import os
+import random
+import re
+import socket
+import subprocess
+from concurrent.futures import ThreadPoolExecutor
+
+VILLAGES = 40
+PORT = int(os.environ["PORT"])
+PROPOSALS = list("ABCD")
+RESULTS = {"stands": "stands", "falls": "fallen", "is deadlocked": "deadlocked"}
+
+
+def judge(objectors):
+    standing, fallen = set(), set()
+    for _ in objectors:
+        standing = {point for point, against in objectors.items() if against <= fallen}
+        fallen = {point for point, against in objectors.items() if against & standing}
+    return {
+        point: "stands" if point in standing else "fallen" if point in fallen else "deadlocked"
+        for point in objectors
+    }
+
+
+class Player:
+    def __init__(self, name, village):
+        self.name = name
+        self.cards = ["evidence"] * 3 + ["quarrel", "bargain"]
+        self.hopes = None
+        self.socket = socket.create_connection(("127.0.0.1", PORT), timeout=30)
+        self.lines = self.socket.makefile(encoding="utf-8")
+        self.send(f"join {name} {village}")
+        self.read_to(f"{name} joins")
+
+    def send(self, line):
+        self.socket.sendall(f"{line}\n".encode())
+
+    def read_to(self, marker):
+        text = ""
+        for line in self.lines:
+            assert not line.startswith("!"), line
+            text += line
+            if marker in line:
+                return text
+        raise EOFError(text)
+
+    def check_board(self, objectors):
+        text = self.read_to("> You hold the stick.")
+        board = {point: state for state, point in re.findall(r"(?m)^  ([a-z]+) +(\w+)\. ", text)}
+        assert board == judge(objectors), text
+        hopes = re.findall(r"\((\d) to you if it (.*)\)", text)[-4:]
+        assert self.hopes in (None, hopes)
+        self.hopes = hopes
+
+    def play(self, objectors, target, rng):
+        card = self.cards.pop(rng.randrange(len(self.cards)))
+        unless = rng.choice([point for point in PROPOSALS if point != target])
+        number = str(len(objectors) - len(PROPOSALS) + 1)
+        objectors[target].add(number)
+        objectors[number] = {"evidence": set(), "quarrel": {target}, "bargain": {unless}}[card]
+        line = f"play {card} {target} " + (f"unless {unless} " if card == "bargain" else "")
+        self.send(rng.choice([line, line.ljust(512, "x")]))
+
+
+def play_meeting(seed):
+    rng = random.Random(seed)
+    players = [Player(f"Villager{seat:08}", f"v{seed}") for seat in range(4 + seed % 5)]
+    players[0].send("start")
+    for player in players:
+        player.read_to("Your cards")
+    [holder] = [player for player in players if player.read_to("the stick").startswith("> You")]
+    holder.send("board")
+
+    objectors = {point: set() for point in PROPOSALS}
+    for round_number in range(1, 5):
+        heard = []
+        for _ in players:
+            heard.append(holder)
+            holder.check_board(objectors)
+
+            # The first five villages always answer the latest argument, for the deepest debates.
+            points = list(objectors)
+            holder.play(objectors, points[-1] if seed < 5 else rng.choice(points), rng)
+            waiting = [player for player in players if player not in heard]
+            chosen = rng.choice(waiting or heard[:-1])
+            holder.send(f"pass {chosen.name}" if waiting or round_number < 4 else "pass")
+            holder = chosen
+
+    check_scores(heard, judge(objectors))
+
+
+def check_scores(last_round, final):
+    wanted = {tuple(result for _, result in player.hopes) for player in last_round}
+    assert len(wanted) == len(last_round)
+    scores = {
+        player.name: sum(
+            int(points)
+            for proposal, (points, result) in zip(PROPOSALS, player.hopes)
+            if final[proposal] == RESULTS[result]
+        )
+        for player in last_round
+    }
+    for player in last_round:
+        text = player.read_to(" wins")
+        shown = re.findall(r"(?m)^  (Villager\d+) +(\d+) ", text)
+        assert {name: int(score) for name, score in shown} == scores, text
+        assert f"{max(scores, key=scores.get)} wins" in text, text
+
+
+def main():
+    command = [os.environ["PROGRAM"], "--listen", f"127.0.0.1:{PORT}"]
+    server = subprocess.Popen(command, stdout=subprocess.PIPE)
+    try:
+        assert server.stdout.readline().startswith(b"listening")
+        with ThreadPoolExecutor(20) as pool:
+            list(pool.map(play_meeting, range(VILLAGES)))
+    finally:
+        server.terminate()
+        server.wait(10)
+
+
+main()
