@@ -83,6 +83,12 @@ const rebuttals: List<Text> = [
   "Your only witness is a goat.",
   "You said the opposite at harvest, and I wrote it down.",
   "The pedlar who told you that also sold you that hat.",
+  "You were holding the map upside down.",
+  "The widow has counted, and the widow is never wrong.",
+  "That almanac is forty years old.",
+  "You slept through it. We all heard you.",
+  "I have a letter from the bishop, with most of the seal.",
+  "You forgot to carry the one.",
 ]
 
 const retorts: List<Text> = [
@@ -91,18 +97,27 @@ const retorts: List<Text> = [
   "I don't know why it's wrong, but it is.",
   "This is about my hedge again, isn't it?",
   "Nonsense, and I can say so all night.",
+  "Your family has been wrong since the flood.",
+  "Say that again, outside, by the duck pond.",
+  "I'll agree when you return my ladder.",
 ]
 
 pub fn draw_agenda(edit rng: Rng) -> List<Topic> { rng.sample(topics, proposal_count) }
 
-pub fn words_for(argument: Argument, agenda: [Topic], edit rng: Rng) -> Text {
+// Each stock of lines is used in turn, so that none is repeated until it has run out.
+pub fn words_for(argument: Argument, earlier: [Argument], agenda: [Topic]) -> Text {
   match argument.tactic {
-    :evidence if argument.target < proposal_count =>
-      pick(agenda[argument.target].objections, edit rng)
-    :evidence => pick(rebuttals, edit rng)
-    :quarrel => pick(retorts, edit rng)
+    :evidence if argument.target < proposal_count => pick(
+      agenda[argument.target].objections,
+      earlier.count(each => each.tactic is :evidence and each.target == argument.target),
+    )
+    :evidence => pick(
+      rebuttals,
+      earlier.count(each => each.tactic is :evidence and each.target >= proposal_count),
+    )
+    :quarrel => pick(retorts, earlier.count(each => each.tactic is :quarrel))
     :bargain(unless) => "I won't hear of it, unless we get {agenda[unless].subject}."
   }
 }
 
-fn pick(lines: [Text], edit rng: Rng) -> Text { lines[rng.below(lines.size)] }
+fn pick(lines: [Text], used: Size) -> Text { lines[used % lines.size] }

@@ -20,7 +20,11 @@ table verb(state: Standing) -> Str {
 }
 
 fn condition(argument: Argument) -> Text {
-  if argument.tactic is :bargain(unless) { ", unless {label(unless)}" } else { "" }
+  match argument.tactic {
+    :evidence => ""
+    :quarrel => ", and {label(argument.target)} objects back"
+    :bargain(unless) => ", unless {label(unless)}"
+  }
 }
 
 // Shows each argument under what it objects to, and the hopes of `viewer` alone.
@@ -54,6 +58,8 @@ fn Game.add_objections(
     point = proposal_count + at
     card = "{@names[argument.speaker]}'s {card_for(argument.tactic).name}{condition(argument)}"
     lines.push(row(standings[point], "{indent}{label(point)}. {card}"))
+
+    // allow(may-not-terminate): an argument comes after its target, and a meeting has 32 at most.
     @add_objections(edit lines, point, standings, "{indent}  ")
   }
 }

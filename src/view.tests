@@ -44,7 +44,7 @@ test "the board puts each argument under its target" {
       stands      B. Geese                         (5 to you if it stands)
       deadlocked  C. Bell                          (6 to you if it falls)
       deadlocked     1. Ann's evidence
-      deadlocked       3. Cy's quarrel
+      deadlocked       3. Cy's quarrel, and 1 objects back
       fallen         2. Bob's bargain, unless A
       stands      D. Marsh                         (3 to you if it is deadlocked)
     Your cards: 2 evidence, 1 quarrel, 1 bargain.

@@ -139,10 +139,9 @@ fn fresh_rng() -> Rng { random.new(Random.bytes(8).load_le64(0)) }
 
 fn Village.play(edit self, argument: Argument, own_words: Text?) {
   before = @current().meeting.debate.standings()
+  words =
+    own_words else lore.words_for(argument, @current().meeting.debate.arguments, @current().agenda)
   @current().meeting.play(argument)
-
-  var rng = fresh_rng()
-  words = own_words else lore.words_for(argument, @current().agenda, edit rng)
   @announce(@current().latest_play(words, before))
   @tell(argument.speaker, @current().prompt())
 }
