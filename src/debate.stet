@@ -74,5 +74,23 @@ pub fn Debate.objectors(self) -> List<List<Size>> {
 pub fn Debate.standings(self) -> List<Standing> {
   claim result.size == @point_count()
 
+  // A point stands exactly when every objection to it has fallen.
+  claim every point in 0..result.size {
+    (result[point] == :stands) == every other in 0..result.size {
+      if @objects(other, point) { result[other] == :fallen }
+    }
+  }
+
+  // A point falls exactly when a standing one attacks it.
+  claim every point in 0..result.size {
+    (result[point] == :fallen)
+      == any other in 0..result.size { @objects(other, point) and result[other] == :stands }
+  }
+
+  // A card that stands is never ignored.
+  claim every at, argument in @arguments {
+    if result[proposal_count + at] == :stands { result[argument.target] == :fallen }
+  }
+
   standing.judge(@objectors())
 }

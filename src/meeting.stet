@@ -55,6 +55,10 @@ spec fn Meeting.is_turn_of(self, seat: Int) -> Bool {
   @phase is not :over and seat == @stick.holder()
 }
 
+spec fn Meeting.turn_number(self) -> Int {
+  @stick.past_rounds.size * @stick.headcount + @stick.heard.size
+}
+
 fn Meeting.check_turn(self, seat: Size) {
   if @phase is :over { fail Refusal.no_meeting }
   if seat != @stick.holder() { fail Refusal.not_your_turn }
@@ -86,6 +90,11 @@ pub fn Meeting.play(edit self, argument: Argument) fails Refusal {
 pub fn Meeting.pass(edit self, seat: Size, next: Size?) fails Refusal {
   claim if succeeds { (old self).is_turn_of(seat) } else { identical(self, old self) }
   claim identical(@debate, old @debate) and @dealt == old @dealt
+
+  // No turn is skipped, and the meeting doesn't end early.
+  claim if succeeds and not (old self).is_last_turn() {
+    @phase is :may_play and @turn_number() == (old self).turn_number() + 1
+  }
 
   // The speaker chooses who is heard next.
   claim if (old self).is_turn_of(seat) and not (old self).is_last_turn() and next is some(chosen) {
