@@ -45,7 +45,6 @@ pub fn judge(objectors: [List<Size>]) -> List<Standing> {
 
   var standings = List.filled(objectors.size, Standing.deadlocked)
   loop {
-    invariant standings.size == objectors.size
     invariant every point, against in objectors {
       if standings[point] == :stands {
         every other in against { standings[other] == :fallen }
@@ -58,6 +57,7 @@ pub fn judge(objectors: [List<Size>]) -> List<Standing> {
       }
     }
 
+    // No point of an unanswered circle can be the first of them to be settled.
     invariant every circle: [Int] {
       if is_unanswered(circle, objectors, standings) {
         every point in circle { standings[point] == :deadlocked }

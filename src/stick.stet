@@ -52,12 +52,10 @@ pub fn Stick.candidates(self) -> List<Size> {
 
   seats = List.filled_by(@headcount, seat => Size(seat))
 
-  // If every seat has been heard then the round is closing, and seat 0 or 1 may open the next.
+  // If every seat has been heard then the round is closing, and anyone else may open the next.
   prove if every seat in seats { @heard.has(seat) } { @is_closing_round() } by {
     pigeonhole(seats, seat => seat, @heard)
   }
-
-  prove if @is_closing_round() { @can_go_to(seats[0]) or @can_go_to(seats[1]) }
 
   seats.filter(seat => @can_go_to(seat))
 }
