@@ -13,3 +13,17 @@
 5. No two villagers hope for the same results, and nobody learns my hopes, or takes my seat, before the scores.
 6. I score for just those of my hopes that came true, and nobody with fewer points beats me.
 7. Nobody can hold up a meeting by going silent, leaving or not reading.
+
+## Other rules
+- A proposal that nobody objects to stands. The first holder is chosen at random.
+- A card may be played against anything earlier, even if it has fallen or is the speaker's own. A bargain can't name its own target as its condition.
+- A player's own words may follow a play. Otherwise the server supplies some. Words never affect the result.
+- Everyone can see how many cards the others have left.
+- `pass` needs no name when only one villager is left to be heard. On the last turn it closes the meeting, whichever villager it names.
+- When a holder's time runs out, the stick goes at random to someone who may have it. A holder who isn't connected gets 30 seconds at most.
+- Someone who leaves during a meeting keeps their seat, their turns and their score until it ends. `rejoin` with the key from `join` gets the seat back, and closes any older connection to it. A wrong key closes the connection.
+- Nobody joins a village during its meeting. A village, and its meeting, are forgotten once nobody is connected to it.
+- A name of a player or a village is 1 to 16 ASCII letters or digits, in any case. The default village is Greenhollow. Anyone who knows a village's name may join it.
+- A refusal begins with `!`. A mistyped line, one with control characters and one over 512 bytes are refused without closing the connection, since people type them by hand.
+- A player may `say` ten lines at once, and then one a second.
+- A client is disconnected if it falls 64 KB behind, blocks the server's writes for a minute, or is silent for ten minutes without a seat.
