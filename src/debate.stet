@@ -44,6 +44,16 @@ pub fn Debate.add(edit self, argument: Argument) fails Refusal {
   @arguments.push(argument)
 }
 
+// Who objects to whom, as the rules put it for each card. The claims below are in these terms, so
+// this mustn't call `objects` or its helpers.
+spec fn Debate.has_objection(self, from: Int, to: Int) -> Bool {
+  any at, argument in @arguments {
+    (from == proposal_count + at and to == argument.target)
+      or (argument.tactic is :quarrel and from == argument.target and to == proposal_count + at)
+      or (argument.tactic is :bargain(unless) and from == unless and to == proposal_count + at)
+  }
+}
+
 // The point that objects to an argument from the moment it's played. Only these lead from an
 // earlier point to a later one, so every circle runs through one.
 fn Argument.weakness(self) -> Size? {
@@ -55,6 +65,8 @@ fn Argument.weakness(self) -> Size? {
 }
 
 pub fn Debate.objects(self, from: Size, to: Size) -> Bool {
+  claim result == @has_objection(from, to)
+
   (@argument_at(from) is some(attacker) and attacker.target == to)
     or (@argument_at(to) is some(attacked) and attacked.weakness() == from)
 }
@@ -63,33 +75,52 @@ pub fn Debate.objects(self, from: Size, to: Size) -> Bool {
 pub fn Debate.objectors(self) -> List<List<Size>> {
   claim result.size == @point_count() and standing.is_well_formed(result)
   claim every to, against in result {
-    every from in 0..@point_count() { against.has(from) == @objects(from, to) }
+    every from in 0..@point_count() { against.has(from) == @has_objection(from, to) }
   }
 
   points = List.filled_by(@point_count(), point => Size(point))
   points.map(to => points.filter(from => @objects(from, to)))
 }
 
+spec fn Debate.is_played_against(self, point: Int) -> Bool {
+  any argument in @arguments { argument.target == point }
+}
+
 // Says how each point stands, beginning with the proposals.
 pub fn Debate.standings(self) -> List<Standing> {
-  claim result.size == @point_count()
+  claim result.size == proposal_count + @arguments.size
 
   // A point stands exactly when every objection to it has fallen.
   claim every point in 0..result.size {
     (result[point] == :stands) == every other in 0..result.size {
-      if @objects(other, point) { result[other] == :fallen }
+      if @has_objection(other, point) { result[other] == :fallen }
     }
   }
 
   // A point falls exactly when a standing one attacks it.
   claim every point in 0..result.size {
     (result[point] == :fallen)
-      == any other in 0..result.size { @objects(other, point) and result[other] == :stands }
+      == any other in 0..result.size { @has_objection(other, point) and result[other] == :stands }
   }
 
   // A card that stands is never ignored.
   claim every at, argument in @arguments {
     if result[proposal_count + at] == :stands { result[argument.target] == :fallen }
+  }
+
+  // Nobody loses a proposal or a piece of evidence that no card was played against.
+  claim every point in 0..result.size {
+    if (point < proposal_count or @arguments[point - proposal_count].tactic is :evidence)
+        and not @is_played_against(point) {
+      result[point] == :stands
+    }
+  }
+
+  // A bargain is kept: it stands only if the proposal that it names has fallen.
+  claim every at, argument in @arguments {
+    if argument.tactic is :bargain(unless) and result[proposal_count + at] == :stands {
+      result[unless] == :fallen
+    }
   }
 
   standing.judge(@objectors())
