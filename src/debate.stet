@@ -86,6 +86,26 @@ spec fn Debate.is_played_against(self, point: Int) -> Bool {
   any argument in @arguments { argument.target == point }
 }
 
+// Each point of the circle has an objection from inside it, and no standing one from outside.
+spec fn Debate.is_unanswered(self, circle: [Int], standings: [Standing]) -> Bool {
+  every point in circle {
+    0 <= point < standings.size
+      and any other in circle { @has_objection(other, point) }
+      and every other in 0..standings.size {
+        if @has_objection(other, point) { circle.has(other) or standings[other] != :stands }
+      }
+  }
+}
+
+spec fn Debate.is_felled_from_outside(self, one: Int, other: Int, standings: [Standing]) -> Bool {
+  any third in 0..standings.size {
+    third != one
+      and third != other
+      and standings[third] == :stands
+      and (@has_objection(third, one) or @has_objection(third, other))
+  }
+}
+
 // Says how each point stands, beginning with the proposals.
 pub fn Debate.standings(self) -> List<Standing> {
   claim result.size == proposal_count + @arguments.size
@@ -101,6 +121,21 @@ pub fn Debate.standings(self) -> List<Standing> {
   claim every point in 0..result.size {
     (result[point] == :fallen)
       == any other in 0..result.size { @has_objection(other, point) and result[other] == :stands }
+  }
+
+  // A circle with no outside answer stays undecided.
+  claim every circle: [Int] {
+    if @is_unanswered(circle, result) {
+      every point in circle { result[point] == :deadlocked }
+    }
+  }
+
+  // Neither side wins a quarrel, unless something else that stands objects to one of them.
+  claim every at, argument in @arguments {
+    if argument.tactic is :quarrel
+        and not @is_felled_from_outside(proposal_count + at, argument.target, result) {
+      result[proposal_count + at] == :deadlocked and result[argument.target] == :deadlocked
+    }
   }
 
   // A card that stands is never ignored.
@@ -123,5 +158,15 @@ pub fn Debate.standings(self) -> List<Standing> {
     }
   }
 
-  standing.judge(@objectors())
+  standings = standing.judge(@objectors())
+
+  // A quarrel and its target are a circle of two.
+  prove every at, argument in @arguments {
+    if argument.tactic is :quarrel
+        and not @is_felled_from_outside(proposal_count + at, argument.target, standings) {
+      @is_unanswered([proposal_count + at, argument.target], standings)
+    }
+  }
+
+  standings
 }
