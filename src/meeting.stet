@@ -33,8 +33,34 @@ pub type Meeting {
   claim @stick.round() <= round_count
   claim if @phase is :over { @stick.round() == round_count and @stick.is_closing_round() }
 
+  // Nobody plays more cards of a kind than they were dealt.
+  claim every seat in 0..@stick.headcount {
+    unplayed(@debate, seat, :evidence) >= 0
+      and unplayed(@debate, seat, :quarrel) >= 0
+      and unplayed(@debate, seat, :bargain) >= 0
+  }
+
+// A villager's hand, as the rules give it. Claims use this, so it mustn't use the tables above.
+spec fn unplayed(debate: Debate, seat: Int, card: Card) -> Int {
+  played = debate.arguments
+  match card {
+    :evidence => 3 - played.count(each => each.speaker == seat and each.tactic is :evidence)
+    :quarrel => 1 - played.count(each => each.speaker == seat and each.tactic is :quarrel)
+    :bargain => 1 - played.count(each => each.speaker == seat and each.tactic is :bargain(_))
+  }
+}
+
+spec fn Meeting.holds_card_for(self, argument: Argument) -> Bool {
+  match argument.tactic {
+    :evidence => unplayed(@debate, argument.speaker, :evidence) > 0
+    :quarrel => unplayed(@debate, argument.speaker, :quarrel) > 0
+    :bargain(_) => unplayed(@debate, argument.speaker, :bargain) > 0
+  }
+}
+
 pub fn Meeting.new(take dealt: List<Hopes>, opener: Size) -> Meeting {
   proved require hopes.all_differ(dealt)
+  claim result.debate.arguments.is_empty() and result.phase is :may_play
 
   Meeting { stick: Stick(dealt.size, opener), dealt }
 }
@@ -43,6 +69,8 @@ pub fn Meeting.new(take dealt: List<Hopes>, opener: Size) -> Meeting {
 pub fn Meeting.hopes_of(self, seat: Size) -> Hopes { @dealt[seat] }
 
 pub fn Meeting.cards_left(self, seat: Size, card: Card) -> Int {
+  claim result == unplayed(@debate, seat, card)
+
   card.copies
     - @debate.arguments.count(each => each.speaker == seat and card_for(each.tactic) == card)
 }
@@ -69,7 +97,7 @@ pub fn Meeting.play(edit self, argument: Argument) fails Refusal {
   claim succeeds
     == ((old self).is_turn_of(argument.speaker)
       and old @phase is :may_play
-      and (old self).cards_left(argument.speaker, card_for(argument.tactic)) > 0
+      and (old self).holds_card_for(argument)
       and (old @debate).admits(argument.tactic, argument.target))
   claim if succeeds {
     @debate.arguments == old @debate.arguments + [argument] and @phase is :has_played

@@ -34,6 +34,17 @@ test "a card is spent by playing it" {
   expect game.cards_left(0, :evidence) == 3 and game.cards_left(1, :quarrel) == 1
 }
 
+test "the last card of a kind can be played, and no more" {
+  (tactic, copies) = each((Tactic.evidence, 3), (Tactic.quarrel, 1), (Tactic.bargain(1), 1))
+  var game = meeting_of_four()
+  for _ in 0..copies {
+    game.object(0, tactic, 0)
+    for seat in 0..4 { game.pass(seat, (seat + 1) % 4) }
+  }
+
+  expect game.object(0, tactic, 0) fails :no_such_card
+}
+
 test "the next speaker has to be named unless only one is left" {
   var game = meeting_of_four()
   game.pass(0, 3)
