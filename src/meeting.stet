@@ -76,6 +76,8 @@ pub fn Meeting.cards_left(self, seat: Size, card: Card) -> Int {
 }
 
 pub fn Meeting.is_last_turn(self) -> Bool {
+  claim result == (@turn_number() == 4 * @stick.headcount)
+
   @stick.round() == round_count and @stick.is_closing_round()
 }
 
@@ -126,8 +128,14 @@ pub fn Meeting.pass(edit self, seat: Size, next: Size?) fails Refusal {
 
   // The speaker chooses who is heard next.
   claim if (old self).is_turn_of(seat) and not (old self).is_last_turn() and next is some(chosen) {
-    succeeds == (old @stick).can_go_to(chosen)
+    succeeds == (old @stick).is_open_to(chosen)
       and if succeeds { @stick.holder() == chosen and @phase is :may_play }
+  }
+
+  // With no name, the stick moves exactly when one villager is left to be heard, and goes to them.
+  claim if (old self).is_turn_of(seat) and not (old self).is_last_turn() and next is none {
+    succeeds == (old @stick.heard.size == @stick.headcount - 1)
+      and if succeeds { not (old @stick.heard).has(@stick.holder()) }
   }
 
   claim if (old self).is_turn_of(seat) and (old self).is_last_turn() {

@@ -29,6 +29,7 @@ pub spec fn is_whole_round(holders: [Size], headcount: Int) -> Bool {
 
 pub fn Stick.new(headcount: Headcount, opener: Size) -> Stick {
   require opener < headcount
+  claim result.headcount == headcount and result.past_rounds.is_empty() and result.heard == [opener]
 
   Stick { headcount, heard: [opener] }
 }
@@ -40,28 +41,42 @@ pub fn Stick.round(self) -> Int { @past_rounds.size + 1 }
 
 pub fn Stick.is_closing_round(self) -> Bool { @heard.size == @headcount }
 
+// Who may be heard next, as the rules put it. Claims use this, so it mustn't call `can_go_to`.
+pub spec fn Stick.is_open_to(self, seat: Int) -> Bool {
+  0 <= seat < @headcount
+    and @heard.last() != seat
+    and (@heard.size == @headcount or every earlier in @heard { earlier != seat })
+}
+
 pub fn Stick.can_go_to(self, seat: Size) -> Bool {
+  claim result == @is_open_to(seat)
+
   seat < @headcount and if @is_closing_round() { seat != @holder() } else { not @heard.has(seat) }
 }
 
 pub fn Stick.candidates(self) -> List<Size> {
-  claim every seat in result { @can_go_to(seat) }
+  claim every seat in result { @is_open_to(seat) }
+  claim every seat in 0..@headcount {
+    if @is_open_to(seat) { result.has(seat) }
+  }
+
+  claim result.size == @headcount - if @heard.size == @headcount { 1 } else { @heard.size }
 
   // The stick never gets stuck.
   claim result.size >= 1
 
   seats = List.filled_by(@headcount, seat => Size(seat))
+  open = seats.filter(seat => @can_go_to(seat))
 
-  // If every seat has been heard then the round is closing, and anyone else may open the next.
-  prove if every seat in seats { @heard.has(seat) } { @is_closing_round() } by {
-    pigeonhole(seats, seat => seat, @heard)
-  }
-
-  seats.filter(seat => @can_go_to(seat))
+  // Each seat is either open or barred, and not both, so together they make up the headcount.
+  spec barred = if @is_closing_round() { @heard[@heard.size - 1..] } else { @heard[..] }
+  proof pigeonhole_in_range(open + barred, seat => seat, 0, @headcount)
+  proof pigeonhole(seats, seat => seat, open + barred)
+  open
 }
 
 pub fn Stick.hand_to(edit self, seat: Size) fails Refusal {
-  claim succeeds == (old self).can_go_to(seat)
+  claim succeeds == (old self).is_open_to(seat)
   claim if succeeds { @holder() == seat } else { identical(self, old self) }
 
   // The record of who held it is never rewritten.
