@@ -159,6 +159,10 @@ fn Meeting.only_candidate(self) -> Size {
 
 fn Meeting.score_of(self, seat: Size) -> Int { hopes.score(@dealt[seat], @debate.standings()) }
 
+spec fn Meeting.spoke_before(self, one: Int, other: Int) -> Bool {
+  any turn, seat in @stick.heard { seat == one and @stick.heard[turn + 1..].has(other) }
+}
+
 pub data Placing { seat: Size, score: Int }
 
 // Lists everyone, beginning with the winner. Speaking late is an advantage, so a tie goes to
@@ -170,11 +174,21 @@ pub fn Meeting.placings(self) -> List<Placing> {
     any placing in result { placing.seat == seat }
   }
 
-  claim every placing in result { placing.score == @score_of(placing.seat) }
+  // Each is scored on their own hopes, and on the final decisions.
+  claim every placing in result {
+    placing.score == hopes.score(@dealt[placing.seat], @debate.standings())
+  }
 
   // Nobody is beaten by someone with fewer points.
   claim every at, ahead in result {
     every behind in result[at..] { ahead.score >= behind.score }
+  }
+
+  // Of two with the same score, the one who spoke earlier in the last round is placed higher.
+  claim every at, ahead in result {
+    every behind in result[at + 1..] {
+      if ahead.score == behind.score { @spoke_before(ahead.seat, behind.seat) }
+    }
   }
 
   @stick.heard

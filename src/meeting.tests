@@ -1,3 +1,5 @@
+import random
+
 // Seat 0 opens.
 fn meeting_of_four() -> Meeting {
   dealt: List<Hopes> = [
@@ -69,4 +71,23 @@ test "a tie goes to whoever spoke earlier in the last round" {
   expect game.stick.heard == [3, 2, 1, 0]
   expect game.placings().map(each => (each.seat, each.score))
     == [(3, 12), (2, 12), (1, 12), (0, 12)]
+}
+
+test "among eight, only those with equal scores are placed by the last round" (
+  seed: u64,
+  plays: [(Tactic, u8); 8],
+) {
+  var rng = random.new(seed)
+  var game = Meeting(hopes.deal(8, edit rng), 0)
+  for (tactic, target) in plays {
+    game.object(game.stick.holder(), tactic, Int(target) % game.debate.point_count()) catch _ {}
+    game.pass(game.stick.holder(), rng.choice(game.stick.candidates()))
+  }
+
+  while game.phase is not :over {
+    game.pass(game.stick.holder(), rng.choice(game.stick.candidates()))
+  }
+
+  ranks = game.placings().map(each => (-each.score, game.stick.heard.find(each.seat) else 8))
+  expect ranks.is_sorted() and ranks.map(rank => rank.1).sorted() == [0, 1, 2, 3, 4, 5, 6, 7]
 }
