@@ -14,6 +14,7 @@
 5. No two villagers hope for the same results, and nobody learns my hopes, or takes my seat, before the scores.
 6. I score for just those of my hopes that came true, and nobody with fewer points beats me, nor anyone with as many who spoke after me in the last round.
 7. Nobody can hold up a meeting by going silent, leaving or not reading.
+8. No player can flood the others off the server, by talking or by coming and going.
 
 ## Other rules
 - A proposal that nobody objects to stands. The first holder is chosen at random.
@@ -27,4 +28,5 @@
 - A name of a player or a village is 1 to 16 ASCII letters or digits, in any case. The default village is Greenhollow. Anyone who knows a village's name may join it.
 - A refusal begins with `!`. A mistyped line, one with control characters and one over 512 bytes are refused without closing the connection, since people type them by hand.
 - A player may `say` ten lines at once, and then one a second.
+- A village announces sixteen comings and goings at once, and then one a second. Past that, players still come and go freely, and the others are told once a second who is there now.
 - A client is disconnected if it falls 64 KB behind, blocks the server's writes for a minute, or is silent for ten minutes without a seat.

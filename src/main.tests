@@ -237,6 +237,39 @@ test "talk stays in its village, and a flood of it is held back" with scenarios 
   })
 }
 
+// Sends these lines and then quits, on 200 connections in turn, which takes about a second.
+fn come_and_go(lines: Str) -> List<Text> {
+  List.filled_by(200, n => write_bytes("visit{n}", "{lines}\nquit\n", 1s).bytes().utf8_lossy())
+}
+
+test "rejoining over and over always works, and floods nobody" with scenarios {
+  with_server(() => {
+    ticket = seat_ann()
+    _ = open_meeting()
+    expect come_and_go(ticket).all(reply => reply.contains("Your cards:"))
+    wait(2s)
+    news = receive("Bob").lines()
+    expect news.size <= 20
+    expect news.last() == "People keep coming and going. Here now: Bob, Cy, Di."
+
+    wait(5s)
+    expect send("back", ticket).ends_with("Ann is back.\n")
+    wait(5s)
+    expect receive("Bob") == "Ann is back.\n"
+  })
+}
+
+test "joining over and over always works, and floods nobody" with scenarios {
+  with_server(() => {
+    _ = send("Bob", "join bob")
+    expect come_and_go("join ann").all(reply => reply.contains("Here now: Bob, Ann."))
+    _ = send("Cy", "join cy")
+    wait(2s)
+    news = receive("Bob").lines()
+    expect news.size <= 20 and news.any(line => line.ends_with("Here now: Bob, Cy."))
+  })
+}
+
 test "a player who stops reading is dropped, and delays nobody" with scenarios {
   with_server(() => {
     for name in ["Deaf", "Ann"] { _ = send(name, "join {name}") }

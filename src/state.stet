@@ -94,14 +94,14 @@ fn State.rejoin(edit self, edit tx: Tx, client: ClientId, home: Str, key: Str) {
   @clients.at_to_edit(client).village = home
 }
 
-pub fn State.overdue_villages(self, now: MonotonicTime) -> List<Text> {
-  @villages.keys_where((_, each) => each.is_overdue(now))
+pub fn State.villages_to_tick(self, now: MonotonicTime) -> List<Text> {
+  @villages.keys_where((_, each) => each.needs_tick(now))
 }
 
-// The village may have moved on, or been deserted, since it was found to be overdue.
-pub fn State.end_overdue_turn(edit self, edit tx: Tx, home: Str) {
+// The village may have moved on, or been deserted, since it was found to need this.
+pub fn State.tick(edit self, edit tx: Tx, home: Str) {
   if not @villages.has(home) { return }
-  @villages.at_to_edit(home).end_overdue_turn()
+  @villages.at_to_edit(home).tick()
   @deliver_mail(edit tx, home)
 }
 

@@ -1,4 +1,4 @@
-// Keeps the stick moving when its holder is silent or gone.
+// Keeps the stick moving when its holder is silent or gone, and sends news that was held back.
 import shared_state
 import tasks
 import ./state { Shared }
@@ -6,12 +6,12 @@ import ./state { Shared }
 pub fn run() {
   while tasks.sleep(1s) is :woke {
     now = Clock.monotonic()
-    for home in shared_state.read(Shared, all => all.overdue_villages(now)) {
+    for home in shared_state.read(Shared, all => all.villages_to_tick(now)) {
       // A bug in one village mustn't end the others' games.
       tasks.isolated(
-        () => shared_state.change(Shared, (all, tx) => all.end_overdue_turn(edit tx, home))
+        () => shared_state.change(Shared, (all, tx) => all.tick(edit tx, home))
       ) catch e {
-        Log.line("couldn't end an overdue turn: {e}")
+        Log.line("couldn't keep a village's time: {e}")
       }
     }
   }

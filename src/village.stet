@@ -18,6 +18,9 @@ const absence_limit = 30s
 // Without this, one player's chatter could overflow the others' outboxes and disconnect them.
 const chat_limit = BucketLimit { n: 1, per: 1s, burst: 10 }
 
+// The same goes for news of who comes and goes. A whole table can arrive and leave within this.
+const door_limit = BucketLimit { n: 1, per: 1s, burst: 2 * max_villagers }
+
 // Identifies one connection, and is never reused.
 pub type ClientId = distinct Int
 
@@ -34,10 +37,14 @@ pub type Village {
   villagers: List<Villager> = [],  // by seat
   game: Game? = none,
   turn_began: MonotonicTime? = none,
+  door: Bucket,
+  has_untold_news: Bool = false,  // whether someone came or went without being announced
   mail: List<Letter> = [],
 }
 
-pub fn Village.new(name: Str, turn_limit: Duration) -> Village { Village { name, turn_limit } }
+pub fn Village.new(name: Str, turn_limit: Duration) -> Village {
+  Village { name, turn_limit, door: Bucket.full(door_limit, Clock.monotonic()) }
+}
 
 pub fn Village.is_deserted(self) -> Bool {
   @villagers.all(villager => villager.presence is :away(_))
@@ -54,9 +61,10 @@ pub fn Village.join(edit self, client: ClientId, name: Str) {
   key = codec.hex(Random.bytes(16))
   breath = Bucket.full(chat_limit, Clock.monotonic())
   @villagers.push(Villager { name, key, presence: :here(client), breath })
-  @tell(@seat_of(client), "If you're cut off in a meeting, come back with:\n  rejoin {@name} {key}")
-  @announce("{name} joins {@name}. Here now: {@names().join(", ")}.")
-  if @villagers.size >= min_villagers { @announce("When everyone is here, type: start") }
+  seat = @villagers.size - 1
+  @tell(seat, "If you're cut off in a meeting, come back with:\n  rejoin {@name} {key}")
+  hint = if @villagers.size >= min_villagers { "\nWhen everyone is here, type: start" } else { "" }
+  @report_door(seat, "{name} joins {@name}. Here now: {@names().join(", ")}.{hint}")
 }
 
 pub type Return = wrong_key | resumed | took_over(from: ClientId)
@@ -73,15 +81,29 @@ pub fn Village.rejoin(edit self, client: ClientId, key: Str) -> Return {
     return :took_over(previous)
   }
 
-  @announce("{@villagers[seat].name} is back.")
+  @report_door(seat, "{@villagers[seat].name} is back.")
   :resumed
 }
 
 pub fn Village.leave(edit self, client: ClientId) {
   seat = @seat_of(client)
   @villagers[seat].presence = :away(Clock.monotonic())
-  @announce("{@villagers[seat].name} leaves.")
+  @report_door(seat, "{@villagers[seat].name} leaves.")
   if @game is none { @free_empty_seats() }
+}
+
+// Tells everyone that the villager at `seat` has come or gone. Past the limit they still come and
+// go, but the others only get a summary at the next tick.
+fn Village.report_door(edit self, seat: Size, news: Str) {
+  if @door.try_take(door_limit, Clock.monotonic()) is :allowed { return @announce(news) }
+  @tell(seat, news)
+  @has_untold_news = true
+}
+
+fn Village.summarize_door(edit self) {
+  present = @villagers.filter(villager => villager.presence is :here(_)).map(each => each.name)
+  @announce("People keep coming and going. Here now: {present.join(", ")}.")
+  @has_untold_news = false
 }
 
 fn Village.free_empty_seats(edit self) {
@@ -169,7 +191,15 @@ fn Village.start_clock(edit self) {
   @tell(@current().meeting.stick.holder(), "> You have {@turn_limit}.")
 }
 
-pub fn Village.is_overdue(self, now: MonotonicTime) -> Bool {
+pub fn Village.needs_tick(self, now: MonotonicTime) -> Bool { @has_untold_news or @is_overdue(now) }
+
+// Does what has been waiting on the clock. The timekeeper calls this once a second at most.
+pub fn Village.tick(edit self) {
+  if @has_untold_news { @summarize_door() }
+  if @is_overdue(Clock.monotonic()) { @end_overdue_turn() }
+}
+
+fn Village.is_overdue(self, now: MonotonicTime) -> Bool {
   game = @game else return false
   began = @turn_began else panic("the clock runs throughout a meeting")
   now - began >= @turn_limit
@@ -178,8 +208,7 @@ pub fn Village.is_overdue(self, now: MonotonicTime) -> Bool {
 }
 
 // Passes the stick at random, for a holder whose time is up.
-pub fn Village.end_overdue_turn(edit self) {
-  if not @is_overdue(Clock.monotonic()) { return }
+fn Village.end_overdue_turn(edit self) {
   holder = @current().meeting.stick.holder()
   candidates = @current().meeting.stick.candidates()
   @announce("{@villagers[holder].name} has run out of time.")
