@@ -27,6 +27,6 @@
 - Nobody joins a village during its meeting. A village, and its meeting, are forgotten once nobody is connected to it.
 - A name of a player or a village is 1 to 16 ASCII letters or digits, in any case. The default village is Greenhollow. Anyone who knows a village's name may join it.
 - A refusal begins with `!`. A mistyped line, one with control characters and one over 512 bytes are refused without closing the connection, since people type them by hand.
-- A player may `say` ten lines at once, and then one a second.
+- A player may `say` ten lines at once, and then one a second. A newcomer who takes a seat that was just given up starts with what its last owner had left.
 - A village announces sixteen comings and goings at once, and then one a second. Past that, players still come and go freely, and the others are told once a second who is there now.
 - A client is disconnected if it falls 64 KB behind, blocks the server's writes for a minute, or is silent for ten minutes without a seat.

@@ -270,6 +270,16 @@ test "joining over and over always works, and floods nobody" with scenarios {
   })
 }
 
+test "leaving and joining again gives a talker no more breath" with scenarios {
+  with_server(() => {
+    _ = send("Bob", "join bob")
+    since = checkpoint()
+    _ = come_and_go("join ann\nsay Hear me!")
+    seconds = (checkpoint().at - since.at) / 1000
+    expect 10 <= receive("Bob").count("Ann says") <= 10 + seconds
+  })
+}
+
 test "a player who stops reading is dropped, and delays nobody" with scenarios {
   with_server(() => {
     for name in ["Deaf", "Ann"] { _ = send(name, "join {name}") }

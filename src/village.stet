@@ -37,6 +37,7 @@ pub type Village {
   villagers: List<Villager> = [],  // by seat
   game: Game? = none,
   turn_began: MonotonicTime? = none,
+  spare_breath: List<Bucket> = [],  // from the seats that were given up
   door: Bucket,
   has_untold_news: Bool = false,  // whether someone came or went without being announced
   mail: List<Letter> = [],
@@ -59,7 +60,9 @@ pub fn Village.join(edit self, client: ClientId, name: Str) {
   if @villagers.size >= max_villagers { fail Refusal.village_full }
 
   key = codec.hex(Random.bytes(16))
-  breath = Bucket.full(chat_limit, Clock.monotonic())
+
+  // If every newcomer had a full bucket, a talker could fill theirs by leaving and joining again.
+  breath = @spare_breath.pop() else Bucket.full(chat_limit, Clock.monotonic())
   @villagers.push(Villager { name, key, presence: :here(client), breath })
   seat = @villagers.size - 1
   @tell(seat, "If you're cut off in a meeting, come back with:\n  rejoin {@name} {key}")
@@ -107,6 +110,10 @@ fn Village.summarize_door(edit self) {
 }
 
 fn Village.free_empty_seats(edit self) {
+  for villager in @villagers {
+    if villager.presence is :away(_) { @spare_breath.push(villager.breath) }
+  }
+
   @villagers.retain(villager => villager.presence is :here(_))
 }
 
