@@ -1,3 +1,7 @@
+import random { Rng }
+import ./hopes
+import ./stick { Headcount }
+
 test "an outbox that nobody empties stops growing, and ends its connection" {
   var state = State { turn_limit: 2m }, tx = Tx.for_test()
   client = state.connect(edit tx)
@@ -25,4 +29,187 @@ test "all that seven players can send at once fits in the eighth's outbox" {
 
   outbox = state.take_outbox(listener)
   expect not outbox.is_last and outbox.text.count(" says: ") == 70
+}
+
+// The tests below play one meeting in two worlds, which differ only in the hopes that are dealt.
+
+// The first seed that's asked for deals the hopes. All other luck is the same in each world.
+shared type Dice { secret: u64?, rng: Rng = random.new(0) }
+
+Dice is Random {
+  fn below(edit self, n: Int) -> Int {
+    if n > 0 { @rng.below(n) } else { 0 }
+  }
+
+  fn bytes(edit self, n: Int) -> List<u8> {
+    if n == 8 and @secret.take() is some(seed) { copy seed.le_bytes()[..] } else { @rng.bytes(n) }
+  }
+}
+
+// None of these can move the stick. The plays that are always refused come before those that
+// aren't.
+const idle_lines = "start|board|who|say Trust me.|help|rules|play evidence 99|"
+  + "play bargain C unless C|play quarrel B Never!|play evidence A|play evidence 1|"
+  + "play bargain C unless D|pass nobody|join Eve Oak|join|rejoin|say|play|pass to a b|dance|\r|"
+  + "rejoin Oak 0|quit"
+
+const passes = "pass|pass P0|pass P1|pass P2|pass P3|pass P4|pass P5|pass P6|pass P7"
+const lines: List<Text> = "{idle_lines}|{passes}".split('|').map(line => copy line)
+
+type Line = Int where 0 <= it < lines.size
+type Step = one_types(u8, Line) | all_type(Line) | drop(u8) | rejoin(u8) | dawdle | time_out
+type Steps = List<Step> where it.size <= 40
+
+// Someone at a keyboard, with all that they've been told on any of their connections.
+data Person { client: ClientId? = none, heard: Text = "" }
+
+// Person n is Pn, who has seat n. The last person is a stranger with no seat.
+type World { state: State = State { turn_limit: 2m }, tx: Tx = Tx.for_test(), people: List<Person> }
+
+const scores_heading = "== The village has decided =="
+
+fn World.is_over(self) -> Bool { @people.any(person => person.heard.contains(scores_heading)) }
+
+fn World.hang_up(edit self, person: Size) {
+  if @people[person].client.take() is some(client) { @state.disconnect(edit @tx, client) }
+}
+
+fn World.listen(edit self) {
+  for person in 0..@people.size {
+    client = @people[person].client else continue
+    outbox = @state.take_outbox(client)
+    @people[person].heard.add(outbox.text)
+    if outbox.is_last { @hang_up(person) }
+  }
+}
+
+fn World.enter(edit self, person: Size, line: Str) {
+  if @is_over() { return }
+  client = @people[person].client else @state.connect(edit @tx)
+  @people[person].client = client
+  @state.run(edit @tx, client, command.parse(line)) catch reason {
+    @state.tell(edit @tx, client, "! {reason.message}")
+  }
+
+  @listen()
+}
+
+fn World.wait(edit self, time: Duration) {
+  _ = tasks.sleep(time)
+  for home in @state.villages_to_tick(Clock.monotonic()) { @state.tick(edit @tx, home) }
+  @listen()
+}
+
+fn World.seated(self) -> Size {
+  @people.count(person => person.client is some(client) and @state.is_seated(client))
+}
+
+// The last one there stays, so that the meeting isn't forgotten.
+fn World.enter_or_stay(edit self, person: Size, line: Str) {
+  if line != "quit" or @seated() > 1 { @enter(person, line) }
+}
+
+fn World.take_step(edit self, step: Step) {
+  match step {
+    :one_types(n, line) => @enter_or_stay(Int(n) % @people.size, lines[line])
+    :all_type(line) => for person in 0..@people.size { @enter_or_stay(person, lines[line]) }
+    :drop(n) => if @seated() > 1 { @hang_up(Int(n) % @people.size) }
+    :rejoin(n) => {
+      person = Int(n) % (@people.size - 1)
+      ticket: Text = @people[person].heard.lines().first_where(line => line.starts_with("  rejoin"))
+        else panic("each villager was given a key")
+
+      // This is a new connection, which takes over from any older one.
+      older = @people[person].client.take()
+      @enter(person, ticket)
+      if older is some(client) { @state.disconnect(edit @tx, client) }
+    }
+    :dawdle => @wait(31s)
+    :time_out => @wait(2m)
+  }
+}
+
+// Returns all that each person was told, from the welcome to the scores.
+fn transcripts(headcount: Headcount, secret: u64, steps: [Step]) -> List<Text> {
+  with Random = Dice { secret } {
+    var world = World { people: List.filled(headcount + 1, Person {}) }
+    for seat in 0..headcount { world.enter(seat, "join P{seat} Oak") }
+    world.enter(0, "start")
+    for step in steps { world.take_step(step) }
+    for _ in 0..4 * headcount { world.wait(2m) }
+    expect world.is_over()
+    world.people.map(person => person.heard)
+  }
+}
+
+// Finds a seed that deals `me` the same hopes as seed 0 does, and everyone else different ones.
+fn other_secret(headcount: Headcount, me: Size) -> u64 {
+  var first_rng = random.new(0), secret: u64 = 0
+  first = hopes.deal(headcount, edit first_rng)
+  loop {
+    secret += 1
+    var rng = random.new(secret)
+    dealt = hopes.deal(headcount, edit rng)
+    if every seat in 0..headcount { (dealt[seat] == first[seat]) == (seat == me) } { return secret }
+  }
+}
+
+// Expects that neither `me` nor the stranger can tell the worlds apart before the scores, and that
+// everyone else can. Returns all that those two were told.
+fn compare_worlds(headcount: Headcount, me: Size, steps: [Step]) -> Text {
+  one = transcripts(headcount, 0, steps)
+  other = transcripts(headcount, other_secret(headcount, me), steps)
+  expect one[me].cut_text(scores_heading).0 == other[me].cut_text(scores_heading).0
+  expect one[headcount] == other[headcount]
+  for seat in 0..headcount {
+    if seat != me {
+      expect one[seat].cut_text(scores_heading).0 != other[seat].cut_text(scores_heading).0
+    }
+  }
+
+  one[me] + one[headcount]
+}
+
+test "whatever anyone does, nothing that I'm told before the scores depends on another's hopes" (
+  headcount: Headcount,
+  me: u8,
+  steps: Steps,
+) {
+  _ = compare_worlds(headcount, Int(me) % headcount, steps)
+}
+
+fn line_of(text: Str) -> Line { lines.find(text) else panic("that line isn't listed") }
+
+// A meeting of four in which `me` tries everything, in turn and out of it.
+fn tour(me: u8) -> List<Step> {
+  var steps = List<Step>()
+
+  // For two rounds, everyone tries everything but passing in each turn, and comes back after.
+  for _ in 0..8 {
+    for line in 0..line_of("pass") { steps.push(:all_type(line)) }
+    for seat in [0, 1, 2, 3, me] { steps.push(:rejoin(seat)) }
+    steps.push(:time_out)
+  }
+
+  for _ in 0..11 { steps.push(:one_types(me, line_of("say Trust me."))) }
+
+  // Then the stick is steered to a neighbour and on to `me`, who tries to give it back.
+  (to_neighbour, to_me) = (line_of("pass P{(me + 1) % 4}"), line_of("pass P{me}"))
+  for _ in 0..3 {
+    steps.append([:all_type(to_neighbour), :all_type(to_me)])
+    steps.append([:one_types(me, line_of("pass")), :one_types(me, to_neighbour), :time_out])
+  }
+
+  steps
+}
+
+test "no refusal, time-out or return gives away another's hopes, from any seat" {
+  heard = List.filled_by(4, me => compare_worlds(4, me, tour(u8(me)))).join("")
+  expect ["has run out of time", "is back", "seat again", "holds the stick  "].all(
+    news => heard.contains(news)
+  )
+
+  // The rest are only given outside a meeting, or before a line is read.
+  expect Refusal.all.filter(reason => not heard.contains(reason.message))
+    == [:too_long, :name_taken, :village_full, :no_meeting, :too_few]
 }
