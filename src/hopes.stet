@@ -27,6 +27,35 @@ pub spec fn all_differ(dealt: [Hopes]) -> Bool {
   dealt.all_distinct(hopes => (hopes[0].wants, hopes[1].wants, hopes[2].wants, hopes[3].wants))
 }
 
+// The hopes at one table. Other modules can only read them through `hopes_of`, and main.stet says
+// who may call that.
+pub type Deal { by_seat: List<Hopes> }
+  // No two villagers hope for the same results.
+  claim all_differ(@by_seat)
+
+pub fn Deal.new(take by_seat: List<Hopes>) -> Deal {
+  proved require all_differ(by_seat)
+
+  Deal { by_seat }
+}
+
+// The hopes have a generator of their own, so that nothing public can give them away.
+pub fn Deal.draw(headcount: Headcount) -> Deal {
+  claim result.headcount() == headcount
+
+  var rng = random.new(Random.bytes(8).load_le64(0))
+  Deal(deal(headcount, edit rng))
+}
+
+pub fn Deal.headcount(self) -> Size { @by_seat.size }
+
+pub fn Deal.hopes_of(self, seat: Size) -> Hopes {
+  // Nobody is handed another seat's hopes.
+  claim every owner, hopes in @by_seat { (result == hopes) == (owner == seat) }
+
+  @by_seat[seat]
+}
+
 // Deals all the rotations of one pattern before any of the next, so that every proposal has
 // friends, enemies and someone who would stall it.
 pub fn deal(headcount: Headcount, edit rng: Rng) -> List<Hopes> {

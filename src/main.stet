@@ -3,9 +3,16 @@ import cli
 import net
 import tasks
 import server/listener
+import ./hopes { Deal }
 import ./state { Shared }
 import ./talk
 import ./timekeeper
+import ./view { Game }
+import ./village { Village }
+
+// Nothing looks at a villager's hopes, except to show them their own board, or to give the scores
+// of a meeting that's over. So no other line, refusal or decision can depend on them.
+claim never uses Deal.hopes_of except [Village.show_board, Game.results]
 
 type TurnLimit = Duration where it >= 1s, "has to be at least 1s"
 

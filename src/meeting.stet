@@ -1,6 +1,6 @@
 // The rules of one game: who may do what, when it ends and who wins.
 import ./debate { Argument, Debate, Tactic }
-import ./hopes { Hopes }
+import ./hopes { Deal }
 import ./refusal { Refusal }
 import ./stick { Stick }
 
@@ -25,9 +25,9 @@ pub type Meeting {
   pub readonly stick: Stick,
   pub readonly debate: Debate = Debate(),
   pub readonly phase: Phase = :may_play,
-  dealt: List<Hopes>,
+  pub readonly deal: Deal,
 }
-  claim @dealt.size == @stick.headcount and hopes.all_differ(@dealt)
+  claim @deal.headcount() == @stick.headcount
 
   // It ends only after the last turn of the last round.
   claim @stick.round() <= round_count
@@ -58,15 +58,12 @@ spec fn Meeting.holds_card_for(self, argument: Argument) -> Bool {
   }
 }
 
-pub fn Meeting.new(take dealt: List<Hopes>, opener: Size) -> Meeting {
-  proved require hopes.all_differ(dealt)
+pub fn Meeting.new(take deal: Deal, opener: Size) -> Meeting {
+  claim result.deal == deal and result.stick.heard == [opener] and result.stick.round() == 1
   claim result.debate.arguments.is_empty() and result.phase is :may_play
 
-  Meeting { stick: Stick(dealt.size, opener), dealt }
+  Meeting { stick: Stick(deal.headcount(), opener), deal }
 }
-
-// Until the meeting is over, these are for that villager's eyes only.
-pub fn Meeting.hopes_of(self, seat: Size) -> Hopes { @dealt[seat] }
 
 pub fn Meeting.cards_left(self, seat: Size, card: Card) -> Int {
   claim result == unplayed(@debate, seat, card)
@@ -106,7 +103,7 @@ pub fn Meeting.play(edit self, argument: Argument) fails Refusal {
   }
 
   claim if fails { identical(self, old self) }
-  claim identical(@stick, old @stick) and @dealt == old @dealt
+  claim identical(@stick, old @stick) and @deal == old @deal
 
   @check_turn(argument.speaker)
   if @phase is :has_played { fail Refusal.already_played }
@@ -119,7 +116,7 @@ pub fn Meeting.play(edit self, argument: Argument) fails Refusal {
 // last turn, nobody is.
 pub fn Meeting.pass(edit self, seat: Size, next: Size?) fails Refusal {
   claim if succeeds { (old self).is_turn_of(seat) } else { identical(self, old self) }
-  claim identical(@debate, old @debate) and @dealt == old @dealt
+  claim identical(@debate, old @debate) and @deal == old @deal
 
   // No turn is skipped, and the meeting doesn't end early.
   claim if succeeds and not (old self).is_last_turn() {
@@ -157,7 +154,9 @@ fn Meeting.only_candidate(self) -> Size {
   only
 }
 
-fn Meeting.score_of(self, seat: Size) -> Int { hopes.score(@dealt[seat], @debate.standings()) }
+fn Meeting.score_of(self, seat: Size) -> Int {
+  hopes.score(@deal.hopes_of(seat), @debate.standings())
+}
 
 spec fn Meeting.spoke_before(self, one: Int, other: Int) -> Bool {
   any turn, seat in @stick.heard { seat == one and @stick.heard[turn + 1..].has(other) }
@@ -176,7 +175,7 @@ pub fn Meeting.placings(self) -> List<Placing> {
 
   // Each is scored on their own hopes, and on the final decisions.
   claim every placing in result {
-    placing.score == hopes.score(@dealt[placing.seat], @debate.standings())
+    placing.score == hopes.score(@deal.hopes_of(placing.seat), @debate.standings())
   }
 
   // Nobody is beaten by someone with fewer points.

@@ -1,4 +1,5 @@
 import random
+import ./hopes { Hopes }
 
 // Seat 0 opens.
 fn meeting_of_four() -> Meeting {
@@ -8,7 +9,7 @@ fn meeting_of_four() -> Meeting {
     [:dreaded, :stalled, :dearest, :liked],
     [:stalled, :dearest, :liked, :dreaded],
   ]
-  Meeting(dealt, 0)
+  Meeting(Deal(dealt), 0)
 }
 
 fn Meeting.object(edit self, speaker: Size, tactic: Tactic, target: Size) {
@@ -78,7 +79,7 @@ test "among eight, only those with equal scores are placed by the last round" (
   plays: [(Tactic, u8); 8],
 ) {
   var rng = random.new(seed)
-  var game = Meeting(hopes.deal(8, edit rng), 0)
+  var game = Meeting(Deal.draw(8), 0)
   for (tactic, target) in plays {
     game.object(game.stick.holder(), tactic, Int(target) % game.debate.point_count()) catch _ {}
     game.pass(game.stick.holder(), rng.choice(game.stick.candidates()))

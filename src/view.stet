@@ -31,7 +31,7 @@ fn condition(argument: Argument) -> Text {
 pub fn Game.board(self, viewer: Size) -> Text {
   standings = @meeting.debate.standings()
   var lines = List<Text>()
-  for proposal, hope in @meeting.hopes_of(viewer) {
+  for proposal, hope in @meeting.deal.hopes_of(viewer) {
     heading = @proposal_line(proposal, standings).pad_end(47)
     lines.push("{heading}({hope.points} to you if it {verb(hope.wants)})")
     @add_objections(edit lines, proposal, standings, "   ")
@@ -146,7 +146,7 @@ pub fn Game.results(self) -> Text {
   var rows = List<List<Text>>()
   for placing in placings {
     var cells: List<Text> = ["", @names[placing.seat], "{placing.score}"]
-    for proposal, hope in @meeting.hopes_of(placing.seat) {
+    for proposal, hope in @meeting.deal.hopes_of(placing.seat) {
       gain = if standings[proposal] == hope.wants { " +{hope.points}" } else { "" }
       cells.push("{label(proposal)} {hope.wants.name}{gain}")
     }

@@ -1,5 +1,5 @@
 import ./debate { Tactic }
-import ./hopes { Hopes }
+import ./hopes { Deal, Hopes }
 
 fn game_of_four() -> Game {
   dealt: List<Hopes> = [
@@ -10,7 +10,7 @@ fn game_of_four() -> Game {
   ]
   agenda =
     ["Bridge", "Geese", "Bell", "Marsh"].map(title => Topic { title, subject: "", objections: [] })
-  Game { meeting: Meeting(dealt, 0), names: ["Ann", "Bob", "Cy", "Di"], agenda }
+  Game { meeting: Meeting(Deal(dealt), 0), names: ["Ann", "Bob", "Cy", "Di"], agenda }
 }
 
 fn Game.pass_left(edit self) {

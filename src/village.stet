@@ -1,11 +1,11 @@
 // One village: who has a seat there, and who is told what.
 import codec
-import random { Rng }
+import random
 import rate_limit { Bucket, BucketLimit }
 import sha256
 import ./command { Action }
 import ./debate { Argument }
-import ./hopes
+import ./hopes { Deal }
 import ./lore
 import ./meeting { Meeting }
 import ./refusal { Refusal }
@@ -77,7 +77,7 @@ pub fn Village.rejoin(edit self, client: ClientId, key: Str) -> Return {
   seat = @villagers.find_where(villager => sha256.constant_time_eq(villager.key, key))
     else return :wrong_key
   before = replace(edit @villagers[seat].presence, :here(client))
-  if @game is some(game) { @tell(seat, game.situation(seat)) }
+  if @game is not none { @show_board(seat) }
 
   if before is :here(previous) {
     @tell(seat, "You have {@villagers[seat].name}'s seat again.")
@@ -121,7 +121,10 @@ pub fn Village.act(edit self, client: ClientId, action: Action) {
   seat = @seat_of(client)
   match action {
     :start => @start(seat)
-    :board => @tell(seat, @current().situation(seat))
+    :board => {
+      if @game is none { fail Refusal.no_meeting }
+      @show_board(seat)
+    }
     :who =>
       @tell(seat, @game.map(game => game.roll_call()) else "In {@name}: {@names().join(", ")}.")
     :say(words) => @say(seat, words)
@@ -132,6 +135,24 @@ pub fn Village.act(edit self, client: ClientId, action: Action) {
 }
 
 fn Village.current(self) -> edit Game fails Refusal { @game else fail Refusal.no_meeting }
+
+// Until the scores, this is all that may look at a villager's hopes.
+fn Village.show_board(edit self, seat: Size) fails nothing {
+  // It looks at nobody else's.
+  claim before Deal.hopes_of(_, owner) { owner == seat }
+
+  // All that comes of it is one letter, to the connection in that seat.
+  claim identical(self, Village { ..old self, mail: @mail })
+  claim match @villagers[seat].presence {
+    :here(client) => @mail.size == old @mail.size + 1
+      and (old @mail).is_prefix_of(@mail)
+      and @mail[@mail.size - 1].to == client
+    :away(_) => @mail == old @mail
+  }
+
+  game = @game else panic("only a meeting has a board")
+  @tell(seat, game.situation(seat))
+}
 
 fn Village.say(edit self, seat: Size, words: Str) {
   if @villagers[seat].breath.try_take(chat_limit, Clock.monotonic()) is not :allowed {
@@ -145,26 +166,21 @@ fn Village.start(edit self, seat: Size) {
   if @game is not none { fail Refusal.already_meeting }
   if @villagers.size < min_villagers { fail Refusal.too_few }
 
-  // The hopes have a generator of their own, so that nothing public can give them away.
-  var secret_rng = fresh_rng(), public_rng = fresh_rng()
+  deal = Deal.draw(@villagers.size)
+  var rng = random.new(Random.bytes(8).load_le64(0))
   @game = Game {
-    meeting: Meeting(
-      hopes.deal(@villagers.size, edit secret_rng),
-      public_rng.below(@villagers.size),
-    ),
+    meeting: Meeting(deal, rng.below(@villagers.size)),
     names: @names(),
-    agenda: lore.draw_agenda(edit public_rng),
+    agenda: lore.draw_agenda(edit rng),
   }
 
   @announce(
     "{@villagers[seat].name} calls the meeting to order. Your secret hopes are in brackets."
   )
   @announce(@current().round_heading())
-  for viewer in 0..@villagers.size { @tell(viewer, @current().situation(viewer)) }
+  for viewer in 0..@villagers.size { @show_board(viewer) }
   @start_clock()
 }
-
-fn fresh_rng() -> Rng { random.new(Random.bytes(8).load_le64(0)) }
 
 fn Village.play(edit self, argument: Argument, own_words: Text?) {
   before = @current().meeting.debate.standings()
@@ -188,8 +204,7 @@ fn Village.pass(edit self, seat: Size, next: Size?) {
 
   @announce("{game.names[seat]} hands the stick to {game.holder_name()}.")
   if game.meeting.stick.heard.size == 1 { @announce(game.round_heading()) }
-  holder = game.meeting.stick.holder()
-  @tell(holder, game.situation(holder))
+  @show_board(game.meeting.stick.holder())
   @start_clock()
 }
 

@@ -6,7 +6,7 @@ fn village_in_meeting(headcount: Headcount, seed: u64) -> Village {
   var village = Village("Oak", 2m), secret_rng = random.new(seed), public_rng = random.new(0)
   for seat in 0..headcount { village.join(ClientId(seat), "P{seat}") }
   village.game = Game {
-    meeting: Meeting(hopes.deal(headcount, edit secret_rng), 0),
+    meeting: Meeting(Deal(hopes.deal(headcount, edit secret_rng)), 0),
     names: village.names(),
     agenda: lore.draw_agenda(edit public_rng),
   }
@@ -27,8 +27,8 @@ test "until the scores, what I'm told doesn't depend on the others' hopes" (
 ) {
   var one = village_in_meeting(headcount, 0), seed: u64 = 1
   var other = village_in_meeting(headcount, seed)
-  while one.current().meeting.hopes_of(0) != other.current().meeting.hopes_of(0)
-      or one.current().meeting.hopes_of(1) == other.current().meeting.hopes_of(1) {
+  while one.current().meeting.deal.hopes_of(0) != other.current().meeting.deal.hopes_of(0)
+      or one.current().meeting.deal.hopes_of(1) == other.current().meeting.deal.hopes_of(1) {
     seed += 1
     other = village_in_meeting(headcount, seed)
   }
