@@ -43,6 +43,18 @@ pub type Village {
   mail: List<Letter> = [],
 }
 
+// Whether each seat still has the same name and key.
+spec fn Village.keeps_seats_of(self, before: Village) -> Bool {
+  @villagers.size == before.villagers.size and every seat, villager in @villagers {
+    villager.name == before.villagers[seat].name and villager.key == before.villagers[seat].key
+  }
+}
+
+// Whether the meeting, and the time that its holder has left, are as they were.
+spec fn Village.is_same_turn_as(self, before: Village) -> Bool {
+  identical(@game, before.game) and @turn_began == before.turn_began
+}
+
 pub fn Village.new(name: Str, turn_limit: Duration) -> Village {
   Village { name, turn_limit, door: Bucket.full(door_limit, Clock.monotonic()) }
 }
@@ -55,6 +67,9 @@ pub fn Village.is_deserted(self) -> Bool {
 pub fn Village.take_mail(edit self) -> List<Letter> { replace(edit @mail, []) }
 
 pub fn Village.join(edit self, client: ClientId, name: Str) {
+  // Nobody joins a meeting, or takes a seat in it by giving its owner's name.
+  claim if old @game is not none { fails and identical(self, old self) }
+
   if @game is not none { fail Refusal.doors_closed }
   if @names().has(name) { fail Refusal.name_taken }
   if @villagers.size >= max_villagers { fail Refusal.village_full }
@@ -74,6 +89,20 @@ pub type Return = wrong_key | resumed | took_over(from: ClientId)
 
 // A key works even if its seat looks taken, since a dead connection can linger for minutes.
 pub fn Village.rejoin(edit self, client: ClientId, key: Str) -> Return {
+  claim (result is :wrong_key) == every villager in old @villagers { villager.key != key }
+  claim if result is :wrong_key {
+    identical(self, old self)
+  } else {
+    any villager in @villagers { villager.key == key and villager.presence == :here(client) }
+  }
+
+  // Nobody loses their seat to someone who doesn't have its key.
+  claim @keeps_seats_of(old self) and every seat, before in old @villagers {
+    before.key == key or @villagers[seat].presence == before.presence
+  }
+
+  claim @is_same_turn_as(old self)
+
   seat = @villagers.find_where(villager => sha256.constant_time_eq(villager.key, key))
     else return :wrong_key
   before = replace(edit @villagers[seat].presence, :here(client))
@@ -89,6 +118,15 @@ pub fn Village.rejoin(edit self, client: ClientId, key: Str) -> Return {
 }
 
 pub fn Village.leave(edit self, client: ClientId) {
+  // A seat is kept for someone who leaves during a meeting, and nobody else is affected.
+  claim if old @game is not none {
+    @keeps_seats_of(old self) and every seat, before in old @villagers {
+      before.presence == :here(client) or @villagers[seat].presence == before.presence
+    }
+  }
+
+  claim @is_same_turn_as(old self)
+
   seat = @seat_of(client)
   @villagers[seat].presence = :away(Clock.monotonic())
   @report_door(seat, "{@villagers[seat].name} leaves.")
@@ -118,6 +156,13 @@ fn Village.free_empty_seats(edit self) {
 }
 
 pub fn Village.act(edit self, client: ClientId, action: Action) {
+  // Only the connection in the holder's seat can play a card, move the stick or restart its clock.
+  claim if old @game is some(game)
+      and not ((old @villagers).get(game.meeting.stick.holder()) is some(holder)
+        and holder.presence == :here(client)) {
+    @is_same_turn_as(old self)
+  }
+
   seat = @seat_of(client)
   match action {
     :start => @start(seat)
