@@ -82,7 +82,7 @@ spec fn Meeting.is_turn_of(self, seat: Int) -> Bool {
   @phase is not :over and seat == @stick.holder()
 }
 
-spec fn Meeting.turn_number(self) -> Int {
+pub spec fn Meeting.turn_number(self) -> Int {
   @stick.past_rounds.size * @stick.headcount + @stick.heard.size
 }
 

@@ -101,7 +101,7 @@ pub fn State.villages_to_tick(self, now: MonotonicTime) -> List<Text> {
 // The village may have moved on, or been deserted, since it was found to need this.
 pub fn State.tick(edit self, edit tx: Tx, home: Str) {
   if not @villages.has(home) { return }
-  @villages.at_to_edit(home).tick()
+  @villages.at_to_edit(home).tick(Clock.monotonic())
   @deliver_mail(edit tx, home)
 }
 

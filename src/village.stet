@@ -42,6 +42,8 @@ pub type Village {
   has_untold_news: Bool = false,  // whether someone came or went without being announced
   mail: List<Letter> = [],
 }
+  // A meeting that's over is put away at once, so it never blocks the next.
+  claim if @game is some(game) { game.meeting.phase is not :over }
 
 // Whether each seat still has the same name and key.
 spec fn Village.keeps_seats_of(self, before: Village) -> Bool {
@@ -53,6 +55,14 @@ spec fn Village.keeps_seats_of(self, before: Village) -> Bool {
 // Whether the meeting, and the time that its holder has left, are as they were.
 spec fn Village.is_same_turn_as(self, before: Village) -> Bool {
   identical(@game, before.game) and @turn_began == before.turn_began
+}
+
+// Whether the next turn has begun, or else the last one has ended.
+spec fn Village.is_a_turn_after(self, before: Village) -> Bool {
+  before.game is some(earlier) and match @game {
+    some(later) => later.meeting.turn_number() == earlier.meeting.turn_number() + 1
+    none => earlier.meeting.is_last_turn()
+  }
 }
 
 pub fn Village.new(name: Str, turn_limit: Duration) -> Village {
@@ -156,6 +166,9 @@ fn Village.free_empty_seats(edit self) {
 }
 
 pub fn Village.act(edit self, client: ClientId, action: Action) {
+  // Nothing that the holder does but passing buys more time.
+  claim if old @game is not none and action is not :pass(_) { @turn_began == old @turn_began }
+
   // Only the connection in the holder's seat can play a card, move the stick or restart its clock.
   claim if old @game is some(game)
       and not ((old @villagers).get(game.meeting.stick.holder()) is some(holder)
@@ -237,12 +250,21 @@ fn Village.play(edit self, argument: Argument, own_words: Text?) {
 }
 
 fn Village.pass(edit self, seat: Size, next: Size?) {
+  claim if succeeds { @is_a_turn_after(old self) }
+  claim if old @game is some(game)
+      and seat == game.meeting.stick.holder()
+      and next is some(chosen)
+      and game.meeting.stick.is_open_to(chosen) {
+    succeeds
+  }
+
   @current().meeting.pass(seat, next)
   game = @current()
   if game.meeting.phase is :over {
-    @announce("{game.names[seat]} lays down the stick.\n{game.results()}")
+    ending = "{game.names[seat]} lays down the stick.\n{game.results()}"
     @game = none
     @turn_began = none
+    @announce(ending)
     @free_empty_seats()
     return
   }
@@ -258,15 +280,39 @@ fn Village.start_clock(edit self) {
   @tell(@current().meeting.stick.holder(), "> You have {@turn_limit}.")
 }
 
-pub fn Village.needs_tick(self, now: MonotonicTime) -> Bool { @has_untold_news or @is_overdue(now) }
+pub fn Village.needs_tick(self, now: MonotonicTime) -> Bool {
+  claim if @is_overdue(now) { result }
+
+  @is_overdue(now) or @has_untold_news
+}
 
 // Does what has been waiting on the clock. The timekeeper calls this once a second at most.
-pub fn Village.tick(edit self) {
+pub fn Village.tick(edit self, now: MonotonicTime) {
+  // A holder whose time is up always loses the stick, and no other holder does.
+  claim succeeds
+  claim if (old self).is_overdue(now) {
+    @is_a_turn_after(old self)
+  } else {
+    @is_same_turn_as(old self)
+  }
+
   if @has_untold_news { @summarize_door() }
-  if @is_overdue(Clock.monotonic()) { @end_overdue_turn() }
+  if @is_overdue(now) { @end_overdue_turn() }
 }
 
 fn Village.is_overdue(self, now: MonotonicTime) -> Bool {
+  // Nobody has longer than the limit, and a holder who's connected has all of it.
+  claim if @game is some(game) and @turn_began is some(began) {
+    if now - began >= @turn_limit {
+      result
+    } else {
+      result
+        == (@villagers.get(game.meeting.stick.holder())?.presence is some(:away(since))
+          and now - began >= 30s
+          and now - since >= 30s)
+    }
+  }
+
   game = @game else return false
   began = @turn_began else panic("the clock runs throughout a meeting")
   now - began >= @turn_limit
