@@ -150,6 +150,18 @@ test "a holder who dawdles loses the stick after two minutes, however busy they 
   })
 }
 
+test "each holder gets two whole minutes, however long the one before took" with scenarios {
+  with_server(() => {
+    [first, second, other, ..] = open_meeting() else panic("four are seated")
+    wait(110s)
+    _ = send(first, "pass {second}")
+    wait(115s)
+    expect not receive(other).contains("run out of time")
+    wait(7s)
+    expect receive(other).starts_with("{second} has run out of time.")
+  })
+}
+
 test "those who left still hold the stick once a round, briefly, and lose their seats at the end"
     with scenarios {
   with_server(() => {
@@ -199,6 +211,41 @@ test "a key brings a villager back to the same hopes, and nothing else does" wit
     expect send("Bob", ticket) == "Ann leaves.\n! You already have a seat.\n"
     expect send("Ann", ticket).ends_with("{board}Ann is back.\n")
     expect receive("Bob") == "Ann is back.\n"
+  })
+}
+
+// Starts a meeting, has Ann take the stick, and returns the line that would bring her back.
+fn give_ann_the_stick() -> Text {
+  ticket = seat_ann()
+  holder = open_meeting()[0]
+  if holder != "Ann" { _ = send(holder, "pass ann") }
+  ticket
+}
+
+test "a holder who's cut off has thirty seconds from then" with scenarios {
+  with_server(() => {
+    _ = give_ann_the_stick()
+    wait(60s)
+    close("Ann")
+    wait(28s)
+    expect not receive("Bob").contains("run out of time")
+    wait(4s)
+    expect receive("Bob").starts_with("Ann has run out of time.")
+  })
+}
+
+test "a holder who keeps coming back has two minutes, and no more" with scenarios {
+  with_server(() => {
+    ticket = give_ann_the_stick()
+    for _ in 0..5 {
+      close("Ann")
+      wait(22s)
+      expect send("Ann", ticket).contains("> You hold the stick.")
+    }
+
+    expect not receive("Bob").contains("run out of time")
+    wait(12s)
+    expect receive("Bob").starts_with("Ann has run out of time.")
   })
 }
 
