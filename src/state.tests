@@ -109,6 +109,11 @@ fn World.enter_or_stay(edit self, person: Size, line: Str) {
   if line != "quit" or @seated() > 1 { @enter(person, line) }
 }
 
+fn key_in(heard: Str) -> Text {
+  heard.lines().filter_map(line => line.strip_prefix("  rejoin Oak ")).first()
+    else panic("each villager was given a key")
+}
+
 fn World.take_step(edit self, step: Step) {
   match step {
     :one_types(n, line) => @enter_or_stay(Int(n) % @people.size, lines[line])
@@ -116,12 +121,10 @@ fn World.take_step(edit self, step: Step) {
     :drop(n) => if @seated() > 1 { @hang_up(Int(n) % @people.size) }
     :rejoin(n) => {
       person = Int(n) % (@people.size - 1)
-      ticket: Text = @people[person].heard.lines().first_where(line => line.starts_with("  rejoin"))
-        else panic("each villager was given a key")
 
       // This is a new connection, which takes over from any older one.
       older = @people[person].client.take()
-      @enter(person, ticket)
+      @enter(person, "rejoin Oak {key_in(@people[person].heard)}")
       if older is some(client) { @state.disconnect(edit @tx, client) }
     }
     :dawdle => @wait(31s)
@@ -134,7 +137,7 @@ fn transcripts(headcount: Headcount, secret: u64, steps: [Step]) -> List<Text> {
   with Random = Dice { secret } {
     var world = World { people: List.filled(headcount + 1, Person {}) }
     for seat in 0..headcount { world.enter(seat, "join P{seat} Oak") }
-    world.enter(0, "start")
+    for line in ["who", "start"] { world.enter(0, line) }
     for step in steps { world.take_step(step) }
     for _ in 0..4 * headcount { world.wait(2m) }
     expect world.is_over()
@@ -212,4 +215,12 @@ test "no refusal, time-out or return gives away another's hopes, from any seat" 
   // The rest are only given outside a meeting, or before a line is read.
   expect Refusal.all.filter(reason => not heard.contains(reason.message))
     == [:too_long, :name_taken, :village_full, :no_meeting, :too_few]
+}
+
+test "a key is told to its owner and to nobody else" (headcount: Headcount, steps: Steps) {
+  heard = transcripts(headcount, 0, steps)
+  for seat in 0..headcount {
+    key = key_in(heard[seat])
+    expect key.size == 32 and heard.count(text => text.contains(key)) == 1
+  }
 }

@@ -51,3 +51,33 @@ test "until the scores, what I'm told doesn't depend on the others' hopes" (
 
   expect one.game is none
 }
+
+fn village_of(names: [Str]) -> Village {
+  var village = Village("Oak", 2m)
+  for seat, name in names { village.join(ClientId(seat), name) }
+  village
+}
+
+test "keys, hopes, the opener and who follows a time-out are all left to chance" {
+  var keys = Set<Text>(), dealt = List<hopes.Hopes>(), orders = Set<List<Size>>()
+  for _ in 0..200 {
+    var village = village_of(["Ann", "Bob", "Cy", "Di"])
+    village.act(ClientId(0), :start)
+    village.tick(Clock.monotonic() + 3m)
+    keys.add(village.villagers[0].key)
+    dealt.push_unique(village.current().meeting.deal.hopes_of(0))
+    orders.add(village.current().meeting.stick.heard)
+  }
+
+  expect keys.size == 200 and dealt.size == 12 and orders.size == 4 * 3
+}
+
+test "the stick goes to the villager of exactly that name" {
+  var village = village_of(["Anna", "Ann", "An", "Annabel"])
+  village.act(ClientId(0), :start)
+  holder = village.current().meeting.stick.holder()
+  chosen = (holder + each(1..4)) % 4
+  expect village.act(ClientId(holder), :pass("A")) fails :no_such_villager
+  village.act(ClientId(holder), :pass(village.names()[chosen]))
+  expect village.current().meeting.stick.holder() == chosen
+}
