@@ -105,11 +105,16 @@ def check_scores(last_round, final):
         )
         for player in last_round
     }
+
+    # The sort is stable, so those who tie stay in the order of the last round.
+    placings = sorted(scores.items(), key=lambda placing: -placing[1])
+    is_tied = placings[0][1] == placings[1][1]
     for player in last_round:
         text = player.read_to(" wins")
         shown = re.findall(r"(?m)^  (Villager\d+) +(\d+) ", text)
-        assert {name: int(score) for name, score in shown} == scores, text
+        assert [(name, int(score)) for name, score in shown] == placings, text
         assert f"{max(scores, key=scores.get)} wins" in text, text
+        assert ("wins the tie" in text) == is_tied, text
 
 
 def main():
