@@ -27,7 +27,8 @@ pub fn Debate.point_count(self) -> Size { proposal_count + @arguments.size }
 pub fn Debate.argument_at(self, point: Size) -> Argument? { @arguments.get(point - proposal_count) }
 
 pub spec fn Debate.admits(self, tactic: Tactic, target: Size) -> Bool {
-  target < @point_count() and not (tactic is :bargain(unless) and unless == target)
+  target < proposal_count + @arguments.size
+    and not (tactic is :bargain(unless) and unless == target)
 }
 
 pub fn Debate.add(edit self, argument: Argument) fails Refusal {

@@ -30,8 +30,10 @@ pub type Meeting {
   claim @deal.headcount() == @stick.headcount
 
   // It ends only after the last turn of the last round.
-  claim @stick.round() <= round_count
-  claim if @phase is :over { @stick.round() == round_count and @stick.is_closing_round() }
+  claim @stick.past_rounds.size < round_count
+  claim if @phase is :over {
+    @stick.past_rounds.size == round_count - 1 and @stick.heard.size == @stick.headcount
+  }
 
   // Nobody plays more cards of a kind than they were dealt.
   claim every seat in 0..@stick.headcount {
@@ -59,7 +61,9 @@ spec fn Meeting.holds_card_for(self, argument: Argument) -> Bool {
 }
 
 pub fn Meeting.new(take deal: Deal, opener: Size) -> Meeting {
-  claim result.deal == deal and result.stick.heard == [opener] and result.stick.round() == 1
+  claim result.deal == deal
+    and result.stick.heard == [opener]
+    and result.stick.past_rounds.is_empty()
   claim result.debate.arguments.is_empty() and result.phase is :may_play
 
   Meeting { stick: Stick(deal.headcount(), opener), deal }
@@ -122,6 +126,9 @@ pub fn Meeting.pass(edit self, seat: Size, next: Size?) fails Refusal {
   claim if succeeds and not (old self).is_last_turn() {
     @phase is :may_play and @turn_number() == (old self).turn_number() + 1
   }
+
+  // Closing the meeting keeps the order of the last round, which settles ties.
+  claim if (old self).is_last_turn() { identical(@stick, old @stick) }
 
   // The speaker chooses who is heard next.
   claim if (old self).is_turn_of(seat) and not (old self).is_last_turn() and next is some(chosen) {

@@ -34,7 +34,11 @@ pub fn Stick.new(headcount: Headcount, opener: Size) -> Stick {
   Stick { headcount, heard: [opener] }
 }
 
-pub fn Stick.holder(self) -> Size { @heard[@heard.size - 1] }
+pub fn Stick.holder(self) -> Size {
+  claim @heard.last() == result
+
+  @heard[@heard.size - 1]
+}
 
 // Rounds are numbered from 1.
 pub fn Stick.round(self) -> Int { @past_rounds.size + 1 }
@@ -81,7 +85,7 @@ pub fn Stick.hand_to(edit self, seat: Size) fails Refusal {
 
   // The record of who held it is never rewritten.
   claim if succeeds {
-    if (old self).is_closing_round() {
+    if old @heard.size == @headcount {
       @past_rounds == old @past_rounds + [old @heard] and @heard == [seat]
     } else {
       @past_rounds == old @past_rounds and @heard == old @heard + [seat]
