@@ -52,6 +52,15 @@ spec fn Village.keeps_seats_of(self, before: Village) -> Bool {
   }
 }
 
+// Whether everyone is where they were, unless a meeting has ended or hadn't begun.
+spec fn Village.keeps_meeting_seated_as(self, before: Village) -> Bool {
+  @game is none
+    or before.game is none
+    or (@keeps_seats_of(before) and every seat, villager in @villagers {
+      villager.presence == before.villagers[seat].presence
+    })
+}
+
 // Whether the meeting, and the time that its holder has left, are as they were.
 spec fn Village.is_same_turn_as(self, before: Village) -> Bool {
   identical(@game, before.game) and @turn_began == before.turn_began
@@ -166,6 +175,8 @@ fn Village.free_empty_seats(edit self) {
 }
 
 pub fn Village.act(edit self, client: ClientId, action: Action) {
+  claim @keeps_meeting_seated_as(old self)
+
   // Nothing that the holder does but passing buys more time.
   claim if old @game is not none and action is not :pass(_) { @turn_began == old @turn_began }
 
@@ -288,6 +299,8 @@ pub fn Village.needs_tick(self, now: MonotonicTime) -> Bool {
 
 // Does what has been waiting on the clock. The timekeeper calls this once a second at most.
 pub fn Village.tick(edit self, now: MonotonicTime) {
+  claim @keeps_meeting_seated_as(old self)
+
   // A holder whose time is up always loses the stick, and no other holder does.
   claim succeeds
   claim if (old self).is_overdue(now) {
