@@ -5,6 +5,7 @@
 - **Who opens the next round?** Everyone has had the stick by then. The last speaker chooses, and may choose anyone else.
 - **What is an undecided proposal worth?** A deadlock is a third result, which villagers can hope for and score.
 - **Should ties be this common?** In simulated meetings of greedy players, the top score was tied in 35% with four players and in 88% with eight. A tie goes to whoever spoke earlier in the last round, so the order of that round decides most large meetings.
+- **Should my hopes say so much about the others'?** They're dealt as the four rotations of a pattern, so that every proposal is fought over. With four players, my own therefore tell me what the other three sets are, though not who has which.
 
 ## Rules that must always hold
 1. An argument stands exactly when every objection to it has fallen, and falls exactly when a standing one attacks it.

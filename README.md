@@ -27,18 +27,31 @@ After those three plays, your board might begin:
 The most points win, and a tie goes to whoever spoke earlier in the last round. Use `say` to plead or lie, `board` and `who` to look around, and `rules` and `help` for the rest.
 
 ## What's proved
-- A proposal or an argument stands exactly when every objection to it has fallen, and falls exactly when a standing one attacks it.
-- The judge leaves any circle with no outside answer undecided.
-- Everyone holds the stick exactly once in each round, and a meeting ends only after its last turn. The stick goes to whoever the holder chose, if they may have it, and there's always someone who may.
-- Only the holder can play: once in a turn, against a proposal or an earlier argument. A refused play or pass changes nothing.
+The proofs cover the calls that return. A call that panics is undone.
+
+**The debate**
+- A proposal or an argument stands exactly when every objection to it has fallen, and falls exactly when a standing one attacks it. Each card makes just the objections in the table above.
+- A circle with no outside answer is undecided. So neither side wins a quarrel, unless something else that stands objects to one of them.
+
+**Turns and cards**
+- Everyone holds the stick exactly once in each of four rounds, and a meeting ends only after its last turn. The stick goes to whoever the holder chose, if they may have it, and there's always someone who may.
+- The holder's `pass` with no name is accepted exactly when one villager is left to be heard in the round, who gets the stick, or on the last turn.
+- Only the holder can play: once in a turn, against a proposal or an earlier argument, with a card that they still have. Every such play is accepted, except a bargain that names its own target. A refused play or pass changes nothing in the meeting.
+- Nobody plays more than three evidence, one quarrel and one bargain.
+- No connection but the one in the holder's seat can play, pass or restart the turn's clock. That the village carries out the holder's commands, and finds whoever a `pass` names, is only tested.
+- When a village looks at its clock, a holder whose time is up loses the stick, and no other holder does. Leaving, rejoining and playing don't restart that clock. That it's started for each turn, and looked at every second, is only tested.
+
+**Hopes and scores**
 - No two villagers hope for the same results.
-- A score is the sum of the hopes that came true. Everyone is placed, and never below someone with fewer points.
+- Once they're dealt, a villager's hopes are read only to write that villager's own board, and to give the results of a meeting that's over. That board is addressed to the connection in their seat and to no other, and writing it changes nothing else. The proof stops there: it trusts src/hopes.stet to give hopes out only by `hopes_of`, and what becomes of the letter is only tested.
+- A seat in a meeting can be taken only with its key, and its key always gets it back while the village lasts. That keys are random and stay private is only tested.
+- A score is the sum of that villager's hopes that came true. Everyone is placed, and never below someone with fewer points. Of two who tie, the one who spoke earlier in the last round is placed higher. What each hope is worth is only tested.
 
 ## What's only tested
-- Which objections each kind of card makes, the counting of cards left, and the breaking of ties.
-- Reading commands, matching a connection to its seat, and all that players are shown. test/referee.py plays 40 meetings over real sockets, and compares their boards and scores with a separate referee's.
-- That what you're told before the scores doesn't depend on anyone else's hopes, and that only your key gets your seat back.
-- That silent, absent, slow and noisy players can't hold up a meeting.
+- Reading commands, finding a connection's village, delivering letters, and all that players are shown. test/referee.py plays 40 meetings over real sockets, and compares their boards, scores and ties with a separate referee's.
+- That nothing you're told before the scores depends on anyone else's hopes, all the way from typed lines to outboxes. src/state.tests plays the same meeting with different hopes, with every command, time-outs, returns and each refusal that a meeting can give. It doesn't compare how long a reply takes.
+- That silent, absent and slow players can't hold up a meeting.
+- That nobody can flood the others by talking, or by leaving and coming back.
 
 Indexes and arithmetic that the compiler can't prove safe are checked at run time.
 
