@@ -263,6 +263,19 @@ test "when several connections bring one key at once, one ends up with the seat"
   })
 }
 
+test "partway through an overlong line, a player still hears the news, and can be replaced"
+    with scenarios {
+  with_server(() => {
+    ticket = seat_ann()
+    _ = write_bytes("Ann", "say {"x".repeat(600)}", 200ms)
+    _ = send("Bob", "join bob")
+    expect receive("Ann") == "Bob joins Greenhollow. Here now: Ann, Bob.\n"
+
+    _ = send("again", ticket)
+    expect write_bytes("Ann", "", 1s).is_closed()
+  })
+}
+
 test "anyone can read the help and the rules" with scenarios {
   with_server(() => {
     expect send("visitor", "help").contains("play bargain A unless B")
