@@ -276,6 +276,34 @@ test "partway through an overlong line, a player still hears the news, and can b
   })
 }
 
+type PartSize = Int where 0 <= it <= 1500
+type Parts = List<PartSize> where it.size <= 8
+
+test "however a line is split, news gets through between its parts, and it has one reply" (
+  parts: Parts,
+) with scenarios {
+  with_server(() => {
+    for name in ["Bob", "Ann"] { _ = send(name, "join {name}") }
+
+    // The line is padded with spaces, so that a piece of it would pass for a command too.
+    for size in parts {
+      expect write_bytes("Ann", " ".repeat(size), 200ms).bytes().is_empty()
+      _ = send("Bob", "say Well?")
+      expect receive("Ann") == "Bob says: Well?\n"
+    }
+
+    expect send("Ann", "who")
+      == if parts.sum() + 3 > 512 {
+        "! That line is too long.\n"
+      } else {
+        "In Greenhollow: Bob, Ann.\n"
+      }
+
+    expect send("Ann", "who".pad_start(512)) == "In Greenhollow: Bob, Ann.\n"
+    expect send("Ann", "who".pad_start(513)) == "! That line is too long.\n"
+  })
+}
+
 test "anyone can read the help and the rules" with scenarios {
   with_server(() => {
     expect send("visitor", "help").contains("play bargain A unless B")

@@ -26,6 +26,9 @@ fn disconnect(client: ClientId) {
 }
 
 pub fn handle_connection(edit connection: listener.Connection) {
+  // Any other way to read would hold up this client's news for as long as it waited.
+  claim never uses network except [listener.Connection.read_line_or, listener.Connection.send]
+
   visit = Visit { client: shared_state.change(Shared, (all, tx) => all.connect(edit tx)) }
   loop {
     outbox = shared_state.change(Shared, (all, _) => all.take_outbox(visit.client))
