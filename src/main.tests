@@ -47,6 +47,15 @@ test "a mistyped or overlong line is refused, and the connection carries on" wit
   })
 }
 
+test "a web page can't send commands behind an overlong address" with scenarios {
+  with_server(() => {
+    _ = send("Ann", "join ann")
+    _ = write_bytes("browser", "POST /{"x".repeat(5000)}", 200ms)
+    _ = send("browser", " HTTP/1.1\r\nHost: game\r\n\r\njoin eve")
+    expect receive("Ann") == ""
+  })
+}
+
 test "only a visitor with no seat is dropped for being silent" with scenarios {
   with_server(() => {
     _ = send("Ann", "join ann")

@@ -30,6 +30,7 @@ pub fn handle_connection(edit connection: listener.Connection) {
   claim never uses network except [listener.Connection.read_line_or, listener.Connection.send]
 
   visit = Visit { client: shared_state.change(Shared, (all, tx) => all.connect(edit tx)) }
+  var is_overlong = false
   loop {
     outbox = shared_state.change(Shared, (all, _) => all.take_outbox(visit.client))
     connection.send(outbox.text)
@@ -40,24 +41,37 @@ pub fn handle_connection(edit connection: listener.Connection) {
       connection.idle_timeout = forever
     }
 
-    if next_line(edit connection, visit.client) is some(line) {
+    if next_line(edit connection, visit.client, edit is_overlong) is some(line) {
       run_line(visit.client, line) catch reason { refuse(visit.client, reason) }
     }
   }
 }
 
-// Waits for a line, but returns none as soon as there's something to send.
-fn next_line(edit connection: listener.Connection, client: ClientId) -> List<u8>? {
+// Waits for a line, but returns none as soon as there's something to send. A line that's too long
+// is dropped a piece at a time, and `is_overlong` is set until it ends.
+fn next_line(
+  edit connection: listener.Connection,
+  client: ClientId,
+  edit is_overlong: Bool,
+) -> List<u8>? {
   connection.mark_idle()
-  connection.read_line_or(
+  line = connection.read_line_or(
     max_line_size,
     state.output_signal(client),
     () => shared_state.read(Shared, all => all.has_output(client)),
   ) catch :too_long {
-    connection.skip_line()
-    refuse(client, :too_long)
-    none
+    connection.skip(max_line_size)
+    is_overlong = true
+    return none
   }
+
+  if line is not none and is_overlong {
+    is_overlong = false
+    refuse(client, :too_long)
+    return none
+  }
+
+  line
 }
 
 fn run_line(client: ClientId, line: [u8]) {
