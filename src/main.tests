@@ -272,6 +272,19 @@ test "when several connections bring one key at once, one ends up with the seat"
   })
 }
 
+test "when two connections each paste one key twice, one ends up with the seat" with scenarios {
+  with_server(() => {
+    ticket = seat_ann()
+    _ = send("Bob", "join bob")
+    replies = simulate(
+      only: [],
+      () => tasks.map_index(2, i => send("again{i}", "{ticket}\n{ticket}") + receive("again{i}")),
+    )
+    expect replies.count(reply => reply.contains("rejoined from somewhere else")) == 1
+    expect receive("Bob") == ""
+  })
+}
+
 test "partway through an overlong line, a player still hears the news, and can be replaced"
     with scenarios {
   with_server(() => {
