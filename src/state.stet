@@ -59,6 +59,11 @@ pub fn State.disconnect(edit self, edit tx: Tx, client: ClientId) {
 }
 
 pub fn State.run(edit self, edit tx: Tx, client: ClientId, order: Command) fails Refusal {
+  // Once a connection has been sent away, for any reason, nothing that it sent affects anyone.
+  claim if (old @clients).get(client) is some(sender) and sender.outbox.is_last {
+    identical(self, old self)
+  }
+
   match order {
     :blank => {}
     :help => @tell(edit tx, client, help.commands)
