@@ -64,6 +64,9 @@ pub fn State.run(edit self, edit tx: Tx, client: ClientId, order: Command) fails
     identical(self, old self)
   }
 
+  // Its task may have read this line before it saw its last message.
+  if @clients.at(client).outbox.is_last { return }
+
   match order {
     :blank => {}
     :help => @tell(edit tx, client, help.commands)
