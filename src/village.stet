@@ -66,12 +66,21 @@ spec fn Village.is_same_turn_as(self, before: Village) -> Bool {
   identical(@game, before.game) and @turn_began == before.turn_began
 }
 
-// Whether the next turn has begun, or else the last one has ended.
+// Whether the next turn has begun, with the same debate, or else the last one has ended.
 spec fn Village.is_a_turn_after(self, before: Village) -> Bool {
   before.game is some(earlier) and match @game {
     some(later) => later.meeting.turn_number() == earlier.meeting.turn_number() + 1
+      and identical(later.meeting.debate, earlier.meeting.debate)
     none => earlier.meeting.is_last_turn()
   }
+}
+
+// Whether the debate has gained just this argument, and the stick is where it was.
+spec fn Village.is_a_play_after(self, before: Village, argument: Argument) -> Bool {
+  before.game is some(earlier)
+    and @game is some(later)
+    and later.meeting.debate.arguments == earlier.meeting.debate.arguments + [argument]
+    and identical(later.meeting.stick, earlier.meeting.stick)
 }
 
 pub fn Village.new(name: Str, turn_limit: Duration) -> Village {
@@ -187,6 +196,24 @@ pub fn Village.act(edit self, client: ClientId, action: Action) {
     @is_same_turn_as(old self)
   }
 
+  // Even the holder changes a meeting only by the card that they name, or by passing.
+  claim if old @game is some(game) {
+    match action {
+      :play(tactic, target, _) if succeeds => @is_a_play_after(old self, Argument {
+        speaker: game.meeting.stick.holder(),
+        tactic,
+        target,
+      })
+      :pass(_) if succeeds => @is_a_turn_after(old self)
+      else => @is_same_turn_as(old self)
+    }
+  }
+
+  // The stick goes to the villager whose name was given.
+  claim if succeeds and action is :pass(some(name)) and @game is some(game) {
+    @villagers.get(game.meeting.stick.holder()) is some(holder) and holder.name == name
+  }
+
   seat = @seat_of(client)
   match action {
     :start => @start(seat)
@@ -252,6 +279,8 @@ fn Village.start(edit self, seat: Size) {
 }
 
 fn Village.play(edit self, argument: Argument, own_words: Text?) {
+  claim if succeeds { @is_a_play_after(old self, argument) } else { @is_same_turn_as(old self) }
+
   before = @current().meeting.debate.standings()
   words =
     own_words else lore.words_for(argument, @current().meeting.debate.arguments, @current().agenda)
@@ -261,7 +290,11 @@ fn Village.play(edit self, argument: Argument, own_words: Text?) {
 }
 
 fn Village.pass(edit self, seat: Size, next: Size?) {
-  claim if succeeds { @is_a_turn_after(old self) }
+  claim if succeeds { @is_a_turn_after(old self) } else { @is_same_turn_as(old self) }
+  claim if succeeds and next is some(chosen) and @game is some(game) {
+    game.meeting.stick.holder() == chosen
+  }
+
   claim if old @game is some(game)
       and seat == game.meeting.stick.holder()
       and next is some(chosen)
