@@ -45,6 +45,11 @@ pub type Village {
   // A meeting that's over is put away at once, so it never blocks the next.
   claim if @game is some(game) { game.meeting.phase is not :over }
 
+  // Throughout a meeting, its clock is running and each of its seats has a villager.
+  claim if @game is some(game) {
+    @turn_began is not none and @villagers.size == game.meeting.stick.headcount
+  }
+
 // Whether each seat still has the same name and key.
 spec fn Village.keeps_seats_of(self, before: Village) -> Bool {
   @villagers.size == before.villagers.size and every seat, villager in @villagers {
@@ -176,6 +181,8 @@ fn Village.summarize_door(edit self) {
 }
 
 fn Village.free_empty_seats(edit self) {
+  proved require @game is none
+
   for villager in @villagers {
     if villager.presence is :away(_) { @spare_breath.push(villager.breath) }
   }
@@ -270,12 +277,13 @@ fn Village.start(edit self, seat: Size) {
     agenda: lore.draw_agenda(edit rng),
   }
 
+  @turn_began = Clock.monotonic()
   @announce(
     "{@villagers[seat].name} calls the meeting to order. Your secret hopes are in brackets."
   )
   @announce(@current().round_heading())
   for viewer in 0..@villagers.size { @show_board(viewer) }
-  @start_clock()
+  @tell_turn_limit()
 }
 
 fn Village.play(edit self, argument: Argument, own_words: Text?) {
@@ -313,19 +321,22 @@ fn Village.pass(edit self, seat: Size, next: Size?) {
     return
   }
 
+  @turn_began = Clock.monotonic()
   @announce("{game.names[seat]} hands the stick to {game.holder_name()}.")
   if game.meeting.stick.heard.size == 1 { @announce(game.round_heading()) }
   @show_board(game.meeting.stick.holder())
-  @start_clock()
+  @tell_turn_limit()
 }
 
-fn Village.start_clock(edit self) {
-  @turn_began = Clock.monotonic()
+fn Village.tell_turn_limit(edit self) {
   @tell(@current().meeting.stick.holder(), "> You have {@turn_limit}.")
 }
 
 pub fn Village.needs_tick(self, now: MonotonicTime) -> Bool {
   claim if @is_overdue(now) { result }
+
+  // The timekeeper asks this of every village, where a panic would end the whole server.
+  claim never panics
 
   @is_overdue(now) or @has_untold_news
 }

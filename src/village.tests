@@ -11,6 +11,7 @@ fn village_in_meeting(headcount: Headcount, seed: u64) -> Village {
     agenda: lore.draw_agenda(edit public_rng),
   }
 
+  village.turn_began = Clock.monotonic()
   _ = village.take_mail()
   village
 }
