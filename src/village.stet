@@ -158,6 +158,13 @@ pub fn Village.leave(edit self, client: ClientId) {
     }
   }
 
+  // Their own seat is marked as empty, so the stick doesn't wait long for them.
+  claim if old @game is not none {
+    any seat, before in old @villagers {
+      before.presence == :here(client) and @villagers[seat].presence is :away(_)
+    }
+  }
+
   claim @is_same_turn_as(old self)
 
   seat = @seat_of(client)
