@@ -34,16 +34,17 @@ The proofs cover the calls that return. A call that panics is undone.
 - A circle with no outside answer is undecided. So neither side wins a quarrel, unless something else that stands objects to one of them.
 
 **Turns and cards**
-- Everyone holds the stick exactly once in each of four rounds, and a meeting ends only after its last turn. The stick goes to whoever the holder chose, if they may have it, and there's always someone who may.
+- Everyone holds the stick exactly once in each of four rounds, and a meeting is scored only after its last turn. The stick goes to the villager whose name the holder gave, if they may have it, and there's always someone who may.
 - The holder's `pass` with no name is accepted exactly when one villager is left to be heard in the round, who gets the stick, or on the last turn.
 - Only the holder can play: once in a turn, against a proposal or an earlier argument, with a card that they still have. Every such play is accepted, except a bargain that names its own target. A refused play or pass changes nothing in the meeting.
 - Nobody plays more than three evidence, one quarrel and one bargain.
-- No connection but the one in the holder's seat can play, pass or restart the turn's clock. That the village carries out the holder's commands, and finds whoever a `pass` names, is only tested.
-- When a village looks at its clock, a holder whose time is up loses the stick, and no other holder does. Leaving, rejoining and playing don't restart that clock. That it's started for each turn, and looked at every second, is only tested.
+- No connection but the one in the holder's seat can play, pass or restart the turn's clock. An accepted play adds just the card that was named, an accepted pass begins the next turn or ends the last, and no other action changes the meeting. That the village adds no refusals of its own to those above, except for an unknown name, is only tested.
+- Once a connection has been sent away, as when its seat is taken over, its commands change nothing.
+- When a village looks at its clock, a holder whose time is up loses the stick, and no other holder does. The next turn begins with the same debate, and looking can't crash the server. Leaving, rejoining and playing don't restart that clock. That it's restarted for each turn, and looked at every second, is only tested.
 
 **Hopes and scores**
 - No two villagers hope for the same results.
-- Once they're dealt, a villager's hopes are read only to write that villager's own board, and to give the results of a meeting that's over. That board is addressed to the connection in their seat and to no other, and writing it changes nothing else. The proof stops there: it trusts src/hopes.stet to give hopes out only by `hopes_of`, and what becomes of the letter is only tested.
+- Once they're dealt, a villager's hopes are read only to write that villager's own board, and to give the results of a meeting that's over. That board is addressed to the connection in their seat and to no other, and writing it changes nothing else. The proof stops there: it trusts src/hopes.stet to give hopes out only by `hopes_of`, it wouldn't notice code that compared a whole deal with a guess, and what becomes of the letter is only tested.
 - A seat in a meeting can be taken only with its key, and its key always gets it back while the village lasts. That keys are random and stay private is only tested.
 - A score is the sum of that villager's hopes that came true. Everyone is placed, and never below someone with fewer points. Of two who tie, the one who spoke earlier in the last round is placed higher. What each hope is worth is only tested.
 

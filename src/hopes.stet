@@ -4,7 +4,7 @@ import ./debate { proposal_count }
 import ./standing { Standing }
 import ./stick { Headcount }
 
-// Everyone has one of each, so nobody is dealt an easier game. A deadlock is the easiest result to
+// Everyone has one of each, so all play for the same points. A deadlock is the easiest result to
 // get, and no two choices of hopes add up to the same score.
 pub table Hope | wants: Standing | points: u8 {
   dearest      | :stands         | 7

@@ -11,7 +11,7 @@ import ./view { Game }
 import ./village { Village }
 
 // Nothing looks at a villager's hopes, except to show them their own board, or to give the scores
-// of a meeting that's over. So no other line, refusal or decision can depend on them.
+// of a meeting that's over. This doesn't cover `==` on a whole Deal, so keep that to claims.
 claim never uses Deal.hopes_of except [Village.show_board, Game.results]
 
 type TurnLimit = Duration where it >= 1s, "has to be at least 1s"
