@@ -1,12 +1,6 @@
 # Notes
 
 ## Open questions
-- **How does a circle arise?** A card only objects to something earlier, which alone can never make one. So two kinds of card are open to an objection from the moment they're played: a quarrel from its own target, and a bargain from a proposal that the speaker names. For this, a proposal stands, falls and objects just as an argument does.
-- **Who opens the next round?** Everyone has had the stick by then. The last speaker chooses, and may choose anyone else.
-- **What is an undecided proposal worth?** A deadlock is a third result, which villagers can hope for and score.
-- **Should ties be this common?** In simulated meetings of greedy players, the top score was tied in about 35% with four players and in 70% to 90% with eight. A tie goes to whoever spoke earlier in the last round, so the order of that round decides most large meetings. Dealing hopes wholly at random hardly helps (45% and 68%). The alternatives are a shared win, or points that differ between players.
-- **Should my hopes say so much about the others'?** They're dealt as the four rotations of a pattern, so that every proposal is fought over. With four players, my own therefore tell me what the other three sets are, though not who has which. With eight, they leave two possibilities. The alternative is to deal any of the twelve sets, but then everyone might agree about a proposal.
-- **Should every set of hopes be as easy to win with?** With five to seven players, the second pattern is only partly dealt. In simulated meetings of five greedy players, the odd set won 29% and three others 15% each. Every player is as likely to be dealt it. The alternative is a table of balanced deals for each size.
 - **May a silent player keep a seat forever?** Outside a meeting they do, so eight idle connections close Greenhollow, and enough of them fill the server. The alternative is to drop them after an hour or so, along with anyone who waits that long for friends.
 - **Should a meeting outlast its last connection?** It's forgotten at once, so if everyone's connection is reset together, no key works. The alternative is to keep it for a few minutes, with a limit on how many are kept.
 - **Should `play evidence A unless B` be refused?** It spends an evidence card, with "unless B" as the player's own words, though they probably meant a bargain. The alternative is to refuse words that begin that way.
@@ -16,13 +10,17 @@
 2. A circle with no outside answer stays undecided.
 3. Everyone holds the stick exactly once in each round, and it goes to whoever the speaker chose.
 4. Only the holder of the stick plays: one card at most, from their own hand, against a proposal or an earlier argument.
-5. No two villagers hope for the same results, and nobody learns my hopes, or takes my seat, before the scores.
+5. No two villagers hope for the same results, even for different points, and nobody learns my hopes, or takes my seat, before the scores.
 6. I score for just those of my hopes that came true, and nobody with fewer points beats me, nor anyone with as many who spoke after me in the last round.
 7. Nobody can hold up a meeting by going silent, leaving or not reading.
 8. No player can flood the others off the server, by talking or by coming and going.
+9. Everyone plays for 7, 6, 5 and 3 points, and nobody learns where mine lie before the scores.
 
 ## Other rules
-- A proposal that nobody objects to stands. The first holder is chosen at random.
+- A proposal stands, falls and objects just as an argument does, so one that nobody objects to stands. Circles come only from quarrels and bargains.
+- The first holder is chosen at random. The last speaker of a round chooses anyone else to open the next.
+- Wanted results are dealt as the four rotations of one pattern, and then of a second, so that every proposal is fought over. That hints at the others' results, and is uneven with five to seven players.
+- Each villager's points are spread over their hopes separately, with every order equally likely. The scores show the points of every hope: `+7` if it came true, and `(7)` if it didn't.
 - A card may be played against anything earlier, even if it has fallen or is the speaker's own. A bargain can't name its own target as its condition.
 - A player's own words may follow a play. Otherwise the server supplies some. Words never affect the result.
 - Everyone can see how many cards the others have left.
