@@ -130,6 +130,27 @@ test "a meeting is played to its scores, and then the village meets again" with 
   })
 }
 
+test "a bargain that's typed with the wrong card is refused, and costs nothing" with scenarios {
+  with_server(() => {
+    order = open_meeting()
+    holder = order[0]
+    board = send(holder, "board")
+    for rest in ["evidence A unless B", "quarrel A UNLESS c", "evidence A unless it rains"] {
+      expect send(holder, "play {rest}")
+        == "! Only a bargain has a condition. To play one, type: play bargain A unless B\n"
+    }
+
+    expect order[1..].all(name => receive(name) == "")
+    expect send(holder, "board") == board and board.contains("3 evidence, 1 quarrel, 1 bargain")
+    expect send(holder, "play evidence A not unless it rains")
+      .starts_with("{holder} plays evidence against A: \"not unless it rains\"")
+
+    for turn in 0..4 { _ = send(order[turn], "pass {order[(turn + 1) % 4]}") }
+    expect send(holder, "play bargain C unless B unless you object")
+      .contains("{holder} plays bargain against C, unless B: \"unless you object\"")
+  })
+}
+
 test "when everyone starts and plays twice at once, one card is played" with scenarios {
   with_server(() => {
     for name in four { _ = send(name, "join {name}") }
