@@ -35,6 +35,45 @@ test "a play needs a card and a target, and a bargain needs a proposal too" {
   expect parse("play {rest}") fails :play_usage
 }
 
+// What a player might type after a play's target. A word may end in punctuation.
+table Word      | typed: Str | is_unless: Bool {
+  unless        | "unless"   | true
+  unless_comma  | "unless,"  | true
+  unless_joined | "unless:B" | true
+  unless_dots   | "unless…"  | true
+  longer        | "unlessly" | false
+  accented      | "unlessé"  | false
+  numbered      | "unless2"  | false
+  shorter       | "unles"    | false
+  sunless       | "sunless"  | false
+  proposal      | "b"        | false
+  other         | "not"      | false
+}
+
+type Words = List<Word> where it.size <= 5
+
+test "a play that's given a condition is a bargain or is refused, and any other keeps its words" (
+  card: Card,
+  words: Words,
+  capitals: u16,
+) {
+  var typed = ""
+  for at, c in words.map(word => word.typed).join(each(" ", " \t ")).char_list() {
+    typed.push_char(if (capitals >> (at % 16)) & 1 == 1 { c.upper_ascii() } else { c })
+  }
+
+  line = "play {card.name} {each("A", "12")} {typed}"
+  if card is :bargain and words is [:unless, :proposal, ..] {
+    expect parse(line) is :act(:play(:bargain(1), _, _))
+  } else if card is :bargain or words.first()?.is_unless == true {
+    expect parse(line) fails _
+  } else {
+    expect parse(line) is :act(:play(tactic, _, said))
+      and meeting.card_for(tactic) == card
+      and (said else "") == typed.replace("\t", " ")
+  }
+}
+
 expect parse("pass") == :act(:pass(none))
 expect parse("pass bob") == :act(:pass("Bob"))
 expect parse("pass to bob") == :act(:pass("Bob"))
