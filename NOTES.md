@@ -3,7 +3,6 @@
 ## Open questions
 - **May a silent player keep a seat forever?** Outside a meeting they do, so eight idle connections close Greenhollow, and enough of them fill the server. The alternative is to drop them after an hour or so, along with anyone who waits that long for friends.
 - **Should a meeting outlast its last connection?** It's forgotten at once, so if everyone's connection is reset together, no key works. The alternative is to keep it for a few minutes, with a limit on how many are kept.
-- **Should `play evidence A unless B` be refused?** It spends an evidence card, with "unless B" as the player's own words, though they probably meant a bargain. The alternative is to refuse words that begin that way.
 
 ## Rules that must always hold
 1. An argument stands exactly when every objection to it has fallen, and falls exactly when a standing one attacks it.
@@ -15,6 +14,7 @@
 7. Nobody can hold up a meeting by going silent, leaving or not reading.
 8. No player can flood the others off the server, by talking or by coming and going.
 9. Everyone plays for 7, 6, 5 and 3 points, and nobody learns where mine lie before the scores.
+10. A refused play costs me nothing.
 
 ## Other rules
 - A proposal stands, falls and objects just as an argument does, so one that nobody objects to stands. Circles come only from quarrels and bargains.
@@ -22,7 +22,7 @@
 - Wanted results are dealt as the four rotations of one pattern, and then of a second, so that every proposal is fought over. That hints at the others' results, and is uneven with five to seven players.
 - Each villager's points are spread over their hopes separately, with every order equally likely. The scores show the points of every hope: `+7` if it came true, and `(7)` if it didn't.
 - A card may be played against anything earlier, even if it has fallen or is the speaker's own. A bargain can't name its own target as its condition.
-- A player's own words may follow a play. Otherwise the server supplies some. Words never affect the result.
+- A player's own words may follow a play. Otherwise the server supplies some. Words never affect the result. The word "unless" ends at anything but a letter or a digit, so evidence can't begin "Unless, of course" either.
 - Everyone can see how many cards the others have left.
 - `pass` needs no name when only one villager is left to be heard. On the last turn it closes the meeting, whichever villager it names.
 - When a holder's time runs out, the stick goes at random to someone who may have it. A holder who isn't connected gets 30 seconds at most.

@@ -24,6 +24,8 @@ After those three plays, your board might begin:
     deadlocked  B. Raise a statue to the founder (7 to you if it stands)
     deadlocked     3. Cy's bargain, unless A
 
+You may add your own words after a play. Only a bargain has a condition, so evidence or a quarrel is refused if its words begin with the word "unless", in any case.
+
 The most points win, and a tie goes to whoever spoke earlier in the last round. Use `say` to plead or lie, `board` and `who` to look around, and `rules` and `help` for the rest.
 
 ## What's proved
@@ -36,7 +38,7 @@ The proofs cover the calls that return. A call that panics is undone.
 **Turns and cards**
 - Everyone holds the stick exactly once in each of four rounds, and a meeting is scored only after its last turn. The stick goes to the villager whose name the holder gave, if they may have it, and there's always someone who may.
 - The holder's `pass` with no name is accepted exactly when one villager is left to be heard in the round, who gets the stick, or on the last turn.
-- Only the holder can play: once in a turn, against a proposal or an earlier argument, with a card that they still have. Every such play is accepted, except a bargain that names its own target. A refused play or pass changes nothing in the meeting.
+- Only the holder can play: once in a turn, against a proposal or an earlier argument, with a card that they still have. Once its line has been read, every such play is accepted, except a bargain that names its own target. A refused play or pass changes nothing in the meeting.
 - Nobody plays more than three evidence, one quarrel and one bargain.
 - No connection but the one in the holder's seat can play, pass or restart the turn's clock. An accepted play adds just the card that was named, an accepted pass begins the next turn or ends the last, and no other action changes the meeting. That the village adds no refusals of its own to those above, except for an unknown name, is only tested.
 - Once a connection has been sent away, as when its seat is taken over, its commands change nothing.
@@ -51,6 +53,7 @@ The proofs cover the calls that return. A call that panics is undone.
 ## What's only tested
 - Reading commands, finding a connection's village, delivering letters, and all that players are shown. test/referee.py plays 40 meetings over real sockets, and compares their boards, scores and ties with a separate referee's.
 - That nothing you're told before the scores depends on anyone else's hopes, all the way from typed lines to outboxes. src/state.tests plays the same meeting with different hopes, with every command, time-outs, returns and each refusal that a meeting can give. It doesn't compare how long a reply takes.
+- That evidence or a quarrel is refused if its words begin with "unless".
 - That silent, absent and slow players can't hold up a meeting.
 - That nobody can flood the others by talking, or by leaving and coming back.
 

@@ -1,4 +1,5 @@
 // Reads the lines that players type.
+import unicode
 import ./debate { Proposal, Tactic, proposal_count }
 import ./meeting { Card }
 import ./refusal { Refusal }
@@ -72,6 +73,7 @@ fn parse_play(text: Str) -> Action? {
   (label, rest) = split_word(after_card)
   target = try parse_point(label)
   match try Card.from_name(card.lower_ascii()) {
+    :evidence | :quarrel if begins_with_unless(rest) => fail Refusal.stray_condition
     :evidence => :play(:evidence, target, own_words(rest))
     :quarrel => :play(:quarrel, target, own_words(rest))
     :bargain => {
@@ -81,6 +83,12 @@ fn parse_play(text: Str) -> Action? {
       :play(:bargain(try Proposal.of(try parse_point(letter))), target, own_words(words))
     }
   }
+}
+
+// Punctuation ends a word too, as in "unless, of course".
+fn begins_with_unless(words: Str) -> Bool {
+  (first, _) = unicode.split_prefix_where(words, c => unicode.is_letter(c) or unicode.is_digit(c))
+  first.equals_no_case_ascii("unless")
 }
 
 fn own_words(text: Str) -> Text? {

@@ -17,6 +17,7 @@ pub table Refusal     | message: Str {
   no_such_card        | "You have no card of that kind left."
   choose_next         | "Say who is heard next: pass NAME"
   play_usage          | "Type: play evidence A, play quarrel 2, or play bargain A unless B"
+  stray_condition     | "Only a bargain has a condition. To play one, type: play bargain A unless B"
   pass_usage          | "Type: pass NAME"
   not_seated          | "Take a seat first: join NAME [VILLAGE]"
   doors_closed        | "That village is in a meeting. Wait, or found another: join NAME VILLAGE"

@@ -51,7 +51,7 @@ Dice is Random {
 const idle_lines = "start|board|who|say Trust me.|help|rules|play evidence 99|"
   + "play bargain C unless C|play quarrel B Never!|play evidence A|play evidence 1|"
   + "play bargain C unless D|pass nobody|join Eve Oak|join|rejoin|say|play|pass to a b|dance|\r|"
-  + "rejoin Oak 0|quit"
+  + "play evidence A unless B|rejoin Oak 0|quit"
 
 const passes = "pass|pass P0|pass P1|pass P2|pass P3|pass P4|pass P5|pass P6|pass P7"
 const lines: List<Text> = "{idle_lines}|{passes}".split('|').map(line => copy line)
