@@ -210,14 +210,6 @@ test "those who left still hold the stick once a round, briefly, and lose their 
   })
 }
 
-test "a meeting that everyone has left is forgotten" with scenarios {
-  with_server(() => {
-    for name in open_meeting() { close(name) }
-    wait(1s)
-    expect send("Eve", "join eve").ends_with("Here now: Eve.\n")
-  })
-}
-
 // Seats Ann, and returns the line that would bring her back.
 fn seat_ann() -> Text {
   send("Ann", "join ann").lines().first_where(line => line.starts_with("  rejoin"))
@@ -276,6 +268,24 @@ test "a holder who keeps coming back has two minutes, and no more" with scenario
     expect not receive("Bob").contains("run out of time")
     wait(12s)
     expect receive("Bob").starts_with("Ann has run out of time.")
+  })
+}
+
+test "a meeting that everyone is cut off from is kept for five minutes, and then forgotten"
+    with scenarios {
+  with_server(() => {
+    ticket = seat_ann()
+    _ = open_meeting()
+    board = send("Ann", "board")
+    for name in four { close(name) }
+    wait(298s)
+    expect send("Ann", ticket).ends_with("{board}Ann is back.\n")
+
+    close("Ann")
+    wait(298s)
+    expect send("Eve", "join eve").contains("! That village is in a meeting.")
+    wait(4s)
+    expect send("Eve", "join eve").ends_with("Here now: Eve.\n")
   })
 }
 
