@@ -224,3 +224,113 @@ test "a key is told to its owner and to nobody else" (headcount: Headcount, step
     expect key.size == 32 and heard.count(text => text.contains(key)) == 1
   }
 }
+
+// The tests below compare a table of four with plain models, a second at a time.
+
+type Seat = Int where 0 <= it < 4
+
+// These add up to each limit, and to a second either side of it.
+table Pause | seconds: Int {
+  moment    | 1
+  short     | 29
+  long      | 90
+  longest   | 299
+}
+
+fn table_of_four() -> World {
+  var world = World { people: List.filled(5, Person {}) }
+  for seat in 0..4 { world.enter(seat, "join P{seat} Oak") }
+  world
+}
+
+// Returns what a person is told in answer to a line.
+fn World.ask(edit self, person: Size, line: Str) -> Text {
+  before = @people[person].heard.size
+  @enter(person, line)
+  @people[person].heard[before..]
+}
+
+fn World.come_back(edit self, seat: Seat) -> Text {
+  @ask(seat, "rejoin Oak {key_in(@people[seat].heard)}")
+}
+
+// The debate, and one villager's hopes and cards.
+fn board_in(reply: Str) -> List<Text> {
+  reply.lines()
+    .filter(line => line.starts_with("  ") or line.starts_with("Your cards"))
+    .map(line => copy line)
+}
+
+fn World.holder(edit self, asker: Seat) -> Size {
+  rows = @ask(asker, "who").lines()[1..].map(row => row.contains("holds the stick"))
+  rows.find(true) else panic("someone holds the stick")
+}
+
+type Whereabouts = connected | cut_off | quit
+type Move = leave(Seat, by_quit: Bool) | all_leave(by_quit: Bool) | come_back(Seat) | wait(Pause)
+type Moves = List<Move> where it.size <= 24
+
+// A meeting's clocks, as the rules give them. Each counts seconds.
+data Clocks {
+  people: List<Whereabouts> = List.filled(4, Whereabouts.connected),
+  holder: Size,
+  turn: Int = 0,
+  absence: Int = 0,  // the holder's
+  emptiness: Int = 0,
+}
+
+fn Clocks.is_forgotten(self) -> Bool { @people.all(each => each is :quit) or @emptiness >= 300 }
+
+fn Clocks.leave(edit self, edit world: World, seat: Seat, by_quit: Bool) {
+  if @people[seat] is not :connected { return }
+  if by_quit { world.enter(seat, "quit") } else { world.hang_up(seat) }
+  @people[seat] = if by_quit { :quit } else { :cut_off }
+}
+
+// Expects the stick to move in this second exactly if its holder's time is up.
+fn Clocks.tick(edit self, edit world: World) {
+  world.wait(1s)
+  if world.is_over() { return }
+  witness = @people.find(:connected) else {
+    @emptiness += 1
+    return
+  }
+
+  @turn += 1
+  if @people[@holder] is not :connected { @absence += 1 }
+  holder = world.holder(witness)
+  expect (holder != @holder) == (@turn >= 120 or @absence >= 30)
+  if holder != @holder { self = Clocks { people: @people, holder } }
+}
+
+test "however people come and go, a meeting is kept for its time, and nobody loses any of theirs" (
+  moves: Moves,
+) {
+  var world = table_of_four()
+  world.enter(0, "start")
+  var clocks = Clocks { holder: world.holder(0) }
+  world.enter(clocks.holder, "play evidence A")
+  boards = List.filled_by(4, seat => board_in(world.ask(seat, "board")))
+
+  // It ends with a return and a long wait, to show what time was left.
+  for move in moves + [:come_back(0), :wait(:long), :wait(:long)] {
+    match move {
+      :leave(seat, by_quit) => clocks.leave(edit world, seat, by_quit)
+      :all_leave(by_quit) => for seat in 0..4 { clocks.leave(edit world, seat, by_quit) }
+      :come_back(seat) => if clocks.people[seat] is not :connected {
+        expect board_in(world.come_back(seat)) == boards[seat]
+        clocks.people[seat] = :connected
+        clocks.emptiness = 0
+        if seat == clocks.holder { clocks.absence = 0 }
+      }
+      :wait(pause) => for _ in 0..pause.seconds { clocks.tick(edit world) }
+    }
+
+    if world.is_over() { return }
+    expect world.ask(4, "join Eve Oak").ends_with("Here now: Eve.\n") == clocks.is_forgotten()
+    if clocks.is_forgotten() {
+      expect world.come_back(each(0..4)).ends_with("{wrong_key}\n")
+      return
+    }
+  }
+}
