@@ -2,7 +2,6 @@
 
 ## Open questions
 - **May a silent player keep a seat forever?** Outside a meeting they do, so eight idle connections close Greenhollow, and enough of them fill the server. The alternative is to drop them after an hour or so, along with anyone who waits that long for friends.
-- **Should a meeting outlast its last connection?** It's forgotten at once, so if everyone's connection is reset together, no key works. The alternative is to keep it for a few minutes, with a limit on how many are kept.
 
 ## Rules that must always hold
 1. An argument stands exactly when every objection to it has fallen, and falls exactly when a standing one attacks it.
@@ -15,6 +14,7 @@
 8. No player can flood the others off the server, by talking or by coming and going.
 9. Everyone plays for 7, 6, 5 and 3 points, and nobody learns where mine lie before the scores.
 10. A refused play costs me nothing.
+11. My key returns my seat, hopes and cards while my meeting is kept, and I lose no time while nobody is connected.
 
 ## Other rules
 - A proposal stands, falls and objects just as an argument does, so one that nobody objects to stands. Circles come only from quarrels and bargains.
@@ -27,7 +27,9 @@
 - `pass` needs no name when only one villager is left to be heard. On the last turn it closes the meeting, whichever villager it names.
 - When a holder's time runs out, the stick goes at random to someone who may have it. A holder who isn't connected gets 30 seconds at most.
 - Someone who leaves during a meeting keeps their seat, their turns and their score until it ends. `rejoin` with the key from `join` gets the seat back, and closes any older connection to it, whose waiting lines are ignored. A wrong key closes the connection.
-- Nobody joins a village during its meeting. A village, and its meeting, are forgotten once nobody is connected to it.
+- Nobody joins a village during its meeting, even one that nobody is connected to. Outside a meeting, a village is forgotten as soon as it's empty.
+- An empty meeting is kept from its latest departure, and an absent holder's 30 seconds stand still with the turn's clock. It's forgotten at once if every player last left by `quit`. Any other end of a connection counts as being cut off.
+- Time limits are looked at once a second, so each may run up to a second over.
 - A name of a player or a village is 1 to 16 ASCII letters or digits, in any case. The default village is Greenhollow. Anyone who knows a village's name may join it.
 - A refusal begins with `!`. A mistyped line, one with control characters and one over 512 bytes are refused without closing the connection, since people type them by hand.
 - A player may `say` ten lines at once, and then one a second. A newcomer who takes a seat that was just given up starts with what its last owner had left.

@@ -8,24 +8,25 @@ import ./state { Shared }
 import ./talk
 import ./timekeeper
 import ./view { Game }
-import ./village { Village }
+import ./village { TimeLimits, Village }
 
 // Nothing looks at a villager's hopes, except to show them their own board, or to give the scores
 // of a meeting that's over. This doesn't cover `==` on a whole Deal, so keep that to claims.
 claim never uses Deal.hopes_of except [Village.show_board, Game.results]
 
-type TurnLimit = Duration where it >= 1s, "has to be at least 1s"
+type TimeLimit = Duration where it >= 1s, "has to be at least 1s"
 
 // Serves Who Holds the Stick, a village debate game.
 data Options is cli.Cli {
   listen: net.Address,   // where players connect
-  turn: TurnLimit = 2m,  // how long a player may hold the stick
+  turn: TimeLimit = 2m,  // how long a player may hold the stick
+  keep: TimeLimit = 5m,  // how long a meeting is kept while nobody is connected to it
 }
 
 // The exit code is 2 for a bad option, and 1 for any other failure.
 fn main() {
-  Options { listen: address, turn } = cli.read<Options>("stick")
-  with Shared = state.new(turn) {
+  Options { listen: address, turn, keep } = cli.read<Options>("stick")
+  with Shared = state.new(TimeLimits { turn, keep }) {
     has_listened = listener.serve(
       address.host,
       address.port,

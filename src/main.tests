@@ -2,9 +2,11 @@
 import tasks
 import server/scenarios { checkpoint, close, send_sigterm, wait, write_bytes }
 
-fn with_server(scenario: fn()) {
-  scenarios.run(main, settings: ["--listen", "127.0.0.1:8090"], scenario)
+fn with_options(options: Str, scenario: fn()) {
+  scenarios.run(main, settings: "--listen 127.0.0.1:8090 {options}".words().list(), scenario)
 }
+
+fn with_server(scenario: fn()) { with_options("", scenario) }
 
 // Sends a line on the named connection, which stays open, and returns what has arrived there.
 fn send(player: Str, line: Str) -> Text {
@@ -210,11 +212,13 @@ test "those who left still hold the stick once a round, briefly, and lose their 
   })
 }
 
-// Seats Ann, and returns the line that would bring her back.
-fn seat_ann() -> Text {
-  send("Ann", "join ann").lines().first_where(line => line.starts_with("  rejoin"))
+// Seats a player, and returns the line that would bring them back.
+fn seat(name: Str) -> Text {
+  send(name, "join {name}").lines().first_where(line => line.starts_with("  rejoin"))
     else panic("no key")
 }
+
+fn seat_ann() -> Text { seat("Ann") }
 
 test "a key brings a villager back to the same hopes, and nothing else does" with scenarios {
   with_server(() => {
@@ -286,6 +290,72 @@ test "a meeting that everyone is cut off from is kept for five minutes, and then
     expect send("Eve", "join eve").contains("! That village is in a meeting.")
     wait(4s)
     expect send("Eve", "join eve").ends_with("Here now: Eve.\n")
+  })
+}
+
+// Seats all four, and returns the line that would bring each back.
+fn seat_four() -> Map<Text, Text> { Map.of(four, name => (copy name, seat(name))) }
+
+test "a holder whose whole table is cut off comes back to the same turn, and the same time left"
+    with scenarios {
+  with_options("--turn 4s --keep 20s", () => {
+    tickets = seat_four()
+    holder = open_meeting()[0]
+    _ = send(holder, "play evidence A")
+    board = send(holder, "board")
+    wait(300ms)  // Each line so far took 100ms, so that makes a second.
+    for name in four { close(name) }
+    wait(10s)
+
+    expect send(holder, tickets[holder]).ends_with("{board}{holder} is back.\n")
+    expect ["fallen      A.", "stands         1.", "Your cards: 2 evidence", "> Now pass"].all(
+      part => board.contains(part)
+    )
+    expect send(holder, "who").starts_with("== Round 1 of 4 ==")
+    expect send(holder, "play evidence B").starts_with("! You've played your card")
+    wait(2200ms)
+    expect receive(holder) == ""
+    wait(1200ms)
+    expect receive(holder).starts_with("{holder} has run out of time.")
+  })
+}
+
+test "--keep says how long an empty meeting is kept" with scenarios {
+  with_options("--keep 2s", () => {
+    ticket = seat_ann()
+    for name in open_meeting() { close(name) }
+    expect send("Eve", "join eve").contains("! That village is in a meeting.")
+    wait(5s)
+    expect send("Ann", ticket).ends_with("! No seat is being kept for that key.\n")
+    expect send("Eve again", "join eve").ends_with("Here now: Eve.\n")
+  })
+}
+
+test "a meeting that everyone has quit is forgotten at once" with scenarios {
+  with_server(() => {
+    for name in open_meeting() { _ = send(name, "quit") }
+    expect send("Eve", "join eve").ends_with("Here now: Eve.\n")
+  })
+}
+
+test "if one is cut off and the rest quit, all four can come back, even at once" with scenarios {
+  with_server(() => {
+    tickets = seat_four()
+    _ = send("Ann", "start")
+    for name in four[..3] { _ = send(name, "quit") }
+    close("Di")
+    expect send("Eve", "join eve").contains("! That village is in a meeting.")
+
+    replies = simulate(only: [], () => tasks.map(four, name => send("{name} again", tickets[name])))
+    expect replies.all(reply => reply.contains("Your cards:"))
+  })
+}
+
+test "a time limit has to be at least a second" with scenarios {
+  scenarios.run(main, autostart: false, () => {
+    option = each("--turn", "--keep")
+    ended = scenarios.run_command("--listen 127.0.0.1:8090 {option} {each("0s", "999ms")}")
+    expect ended.exit_code == 2 and ended.stderr.contains("{option}: has to be at least 1s")
   })
 }
 

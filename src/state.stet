@@ -5,7 +5,7 @@ import tasks
 import ./command { Command }
 import ./help
 import ./refusal { Refusal }
-import ./village { ClientId, Village }
+import ./village { ClientId, Departure, TimeLimits, Village }
 
 pub const max_outbox_size = 64 << 10  // A client that falls further behind is disconnected.
 const output_added = tasks.Notify.new()
@@ -18,10 +18,8 @@ pub data Outbox { text: Text = "", is_last: Bool = false }
 
 type Client { village: Text? = none, outbox: Outbox = Outbox {} }
 
-// A village lasts only while someone is connected to it, so the listener's limit on connections
-// bounds both tables.
 pub type State {
-  turn_limit: Duration,
+  time_limits: TimeLimits,
   clients: Table<ClientId, Client> = Table(),
   villages: Table<Text, Village> = Table(),
   clients_seen: Int = 0,
@@ -32,8 +30,8 @@ fn State.visit_tables(edit self, edit visitor: Visitor) {
   @villages.visit(edit visitor)
 }
 
-pub fn new(turn_limit: Duration) -> SharedState<State> {
-  shared_state.new(State { turn_limit }, State.visit_tables)
+pub fn new(time_limits: TimeLimits) -> SharedState<State> {
+  shared_state.new(State { time_limits }, State.visit_tables)
 }
 
 // Wakes when something is added to this client's outbox.
@@ -49,13 +47,16 @@ pub fn State.connect(edit self, edit tx: Tx) -> ClientId {
 
 // This runs as a cleanup, which may be repeated, so the client may be gone already.
 pub fn State.disconnect(edit self, edit tx: Tx, client: ClientId) {
-  if @home_of(client) is some(home) {
-    @villages.at_to_edit(home).leave(client)
-    @deliver_mail(edit tx, home)
-    if @villages.at(home).is_deserted() { @villages.remove(home) }
-  }
-
+  @leave_village(edit tx, client, :cut_off)
   @clients.remove(client)
+}
+
+fn State.leave_village(edit self, edit tx: Tx, client: ClientId, how: Departure) {
+  home = @home_of(client) else return
+  @clients.at_to_edit(client).village = none
+  @villages.at_to_edit(home).leave(client, how)
+  @deliver_mail(edit tx, home)
+  if @villages.at(home).is_abandoned(Clock.monotonic()) { @villages.remove(home) }
 }
 
 pub fn State.run(edit self, edit tx: Tx, client: ClientId, order: Command) fails Refusal {
@@ -71,10 +72,13 @@ pub fn State.run(edit self, edit tx: Tx, client: ClientId, order: Command) fails
     :blank => {}
     :help => @tell(edit tx, client, help.commands)
     :rules => @tell(edit tx, client, help.rules)
-    :quit => @dismiss(edit tx, client, "Farewell.")
+    :quit => {
+      @dismiss(edit tx, client, "Farewell.")
+      @leave_village(edit tx, client, :quit)
+    }
     :join(name, home) => {
       if @is_seated(client) { fail Refusal.already_seated }
-      @villages.get_or_insert(home, Village(home, @turn_limit)).join(client, name)
+      @villages.get_or_insert(home, Village(home, @time_limits)).join(client, name)
       @clients.at_to_edit(client).village = home
     }
     :rejoin(home, key) => @rejoin(edit tx, client, home, key)
@@ -90,7 +94,7 @@ pub fn State.run(edit self, edit tx: Tx, client: ClientId, order: Command) fails
 fn State.rejoin(edit self, edit tx: Tx, client: ClientId, home: Str, key: Str) {
   if @is_seated(client) { fail Refusal.already_seated }
   edit place = @villages.get_to_edit(home) else return @dismiss(edit tx, client, wrong_key)
-  match place.rejoin(client, key) {
+  match place.rejoin(client, key, Clock.monotonic()) {
     :wrong_key => return @dismiss(edit tx, client, wrong_key)
     :resumed => {}
     :took_over(previous) => {
@@ -106,10 +110,12 @@ pub fn State.villages_to_tick(self, now: MonotonicTime) -> List<Text> {
   @villages.keys_where((_, each) => each.needs_tick(now))
 }
 
-// The village may have moved on, or been deserted, since it was found to need this.
+// The village may have moved on, or been forgotten, since it was found to need this.
 pub fn State.tick(edit self, edit tx: Tx, home: Str) {
   if not @villages.has(home) { return }
-  @villages.at_to_edit(home).tick(Clock.monotonic())
+  now = Clock.monotonic()
+  if @villages.at(home).is_abandoned(now) { return @villages.remove(home) }
+  @villages.at_to_edit(home).tick(now)
   @deliver_mail(edit tx, home)
 }
 

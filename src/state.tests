@@ -2,8 +2,10 @@ import random { Rng }
 import ./hopes
 import ./stick { Headcount }
 
+const time_limits = TimeLimits { turn: 2m, keep: 5m }
+
 test "an outbox that nobody empties stops growing, and ends its connection" {
-  var state = State { turn_limit: 2m }, tx = Tx.for_test()
+  var state = State { time_limits }, tx = Tx.for_test()
   client = state.connect(edit tx)
   for _ in 0..200 { state.run(edit tx, client, :rules) }
   outbox = state.take_outbox(client)
@@ -12,7 +14,7 @@ test "an outbox that nobody empties stops growing, and ends its connection" {
 }
 
 test "all that seven players can send at once fits in the eighth's outbox" {
-  var state = State { turn_limit: 2m }, tx = Tx.for_test()
+  var state = State { time_limits }, tx = Tx.for_test()
   listener = state.connect(edit tx)
   state.run(edit tx, listener, :join("Listener", "Oak"))
   for _ in 0..20 {
@@ -64,7 +66,7 @@ type Steps = List<Step> where it.size <= 40
 data Person { client: ClientId? = none, heard: Text = "" }
 
 // Person n is Pn, who has seat n. The last person is a stranger with no seat.
-type World { state: State = State { turn_limit: 2m }, tx: Tx = Tx.for_test(), people: List<Person> }
+type World { state: State = State { time_limits }, tx: Tx = Tx.for_test(), people: List<Person> }
 
 const scores_heading = "== The village has decided =="
 
@@ -104,7 +106,7 @@ fn World.seated(self) -> Size {
   @people.count(person => person.client is some(client) and @state.is_seated(client))
 }
 
-// The last one there stays, so that the meeting isn't forgotten.
+// The last one there stays, so that the meeting goes on.
 fn World.enter_or_stay(edit self, person: Size, line: Str) {
   if line != "quit" or @seated() > 1 { @enter(person, line) }
 }

@@ -1,4 +1,5 @@
-// Keeps the stick moving when its holder is silent or gone, and sends news that was held back.
+// Keeps the stick moving when its holder is silent or gone, sends news that was held back, and
+// forgets the meetings that nobody came back to.
 import shared_state
 import tasks
 import ./state { Shared }

@@ -27,13 +27,20 @@ pub type ClientId = distinct Int
 // Lines for one client, without the last line's ending.
 pub data Letter { to: ClientId, text: Text }
 
+pub data TimeLimits {
+  turn: Duration,  // for holding the stick
+  keep: Duration,  // for a meeting that nobody is connected to
+}
+
+pub type Departure = quit | cut_off
+
 // Someone who leaves during a meeting keeps their seat until it ends.
-type Presence = here(ClientId) | away(since: MonotonicTime)
+type Presence = here(ClientId) | away(since: MonotonicTime, how: Departure)
 type Villager { name: Text, key: Text, presence: Presence, breath: Bucket }
 
 pub type Village {
   name: Text,
-  turn_limit: Duration,
+  time_limits: TimeLimits,
   villagers: List<Villager> = [],  // by seat
   game: Game? = none,
   turn_began: MonotonicTime? = none,
@@ -88,12 +95,24 @@ spec fn Village.is_a_play_after(self, before: Village, argument: Argument) -> Bo
     and identical(later.meeting.stick, earlier.meeting.stick)
 }
 
-pub fn Village.new(name: Str, turn_limit: Duration) -> Village {
-  Village { name, turn_limit, door: Bucket.full(door_limit, Clock.monotonic()) }
+pub fn Village.new(name: Str, time_limits: TimeLimits) -> Village {
+  Village { name, time_limits, door: Bucket.full(door_limit, Clock.monotonic()) }
 }
 
 pub fn Village.is_deserted(self) -> Bool {
-  @villagers.all(villager => villager.presence is :away(_))
+  @villagers.all(villager => villager.presence is :away(_, _))
+}
+
+// Whether it's time to forget this village. Outside a meeting, that's as soon as it's empty.
+pub fn Village.is_abandoned(self, now: MonotonicTime) -> Bool {
+  @villagers.all(villager => villager.presence is :away(_, :quit))
+    or @villagers.all(
+      villager => villager.time_away(now) is some(time) and time >= @time_limits.keep
+    )
+}
+
+fn Villager.time_away(self, now: MonotonicTime) -> Duration? {
+  if @presence is :away(since, _) { now - since } else { none }
 }
 
 // Returns what the village has said since the last call.
@@ -121,7 +140,7 @@ pub fn Village.join(edit self, client: ClientId, name: Str) {
 pub type Return = wrong_key | resumed | took_over(from: ClientId)
 
 // A key works even if its seat looks taken, since a dead connection can linger for minutes.
-pub fn Village.rejoin(edit self, client: ClientId, key: Str) -> Return {
+pub fn Village.rejoin(edit self, client: ClientId, key: Str, now: MonotonicTime) -> Return {
   claim (result is :wrong_key) == every villager in old @villagers { villager.key != key }
   claim if result is :wrong_key {
     identical(self, old self)
@@ -138,6 +157,7 @@ pub fn Village.rejoin(edit self, client: ClientId, key: Str) -> Return {
 
   seat = @villagers.find_where(villager => sha256.constant_time_eq(villager.key, key))
     else return :wrong_key
+  if @is_deserted() { @resume_clocks(now) }
   before = replace(edit @villagers[seat].presence, :here(client))
   if @game is not none { @show_board(seat) }
 
@@ -150,7 +170,18 @@ pub fn Village.rejoin(edit self, client: ClientId, key: Str) -> Return {
   :resumed
 }
 
-pub fn Village.leave(edit self, client: ClientId) {
+// A meeting's clocks stand still while nobody is connected. So when someone returns, each time that
+// they count from moves on by as long as it was empty.
+fn Village.resume_clocks(edit self, now: MonotonicTime) {
+  pause =
+    @villagers.filter_map(villager => villager.time_away(now)).min() else panic("someone left last")
+  @turn_began = @turn_began.map(began => began + pause)
+  for edit villager in @villagers {
+    if villager.presence is :away(since, how) { villager.presence = :away(since + pause, how) }
+  }
+}
+
+pub fn Village.leave(edit self, client: ClientId, how: Departure) {
   // A seat is kept for someone who leaves during a meeting, and nobody else is affected.
   claim if old @game is not none {
     @keeps_seats_of(old self) and every seat, before in old @villagers {
@@ -161,14 +192,14 @@ pub fn Village.leave(edit self, client: ClientId) {
   // Their own seat is marked as empty, so the stick doesn't wait long for them.
   claim if old @game is not none {
     any seat, before in old @villagers {
-      before.presence == :here(client) and @villagers[seat].presence is :away(_)
+      before.presence == :here(client) and @villagers[seat].presence is :away(_, _)
     }
   }
 
   claim @is_same_turn_as(old self)
 
   seat = @seat_of(client)
-  @villagers[seat].presence = :away(Clock.monotonic())
+  @villagers[seat].presence = :away(Clock.monotonic(), how)
   @report_door(seat, "{@villagers[seat].name} leaves.")
   if @game is none { @free_empty_seats() }
 }
@@ -191,7 +222,7 @@ fn Village.free_empty_seats(edit self) {
   proved require @game is none
 
   for villager in @villagers {
-    if villager.presence is :away(_) { @spare_breath.push(villager.breath) }
+    if villager.presence is :away(_, _) { @spare_breath.push(villager.breath) }
   }
 
   @villagers.retain(villager => villager.presence is :here(_))
@@ -257,7 +288,7 @@ fn Village.show_board(edit self, seat: Size) fails nothing {
     :here(client) => @mail.size == old @mail.size + 1
       and (old @mail).is_prefix_of(@mail)
       and @mail[@mail.size - 1].to == client
-    :away(_) => @mail == old @mail
+    :away(_, _) => @mail == old @mail
   }
 
   game = @game else panic("only a meeting has a board")
@@ -336,7 +367,7 @@ fn Village.pass(edit self, seat: Size, next: Size?) {
 }
 
 fn Village.tell_turn_limit(edit self) {
-  @tell(@current().meeting.stick.holder(), "> You have {@turn_limit}.")
+  @tell(@current().meeting.stick.holder(), "> You have {@time_limits.turn}.")
 }
 
 pub fn Village.needs_tick(self, now: MonotonicTime) -> Bool {
@@ -345,7 +376,7 @@ pub fn Village.needs_tick(self, now: MonotonicTime) -> Bool {
   // The timekeeper asks this of every village, where a panic would end the whole server.
   claim never panics
 
-  @is_overdue(now) or @has_untold_news
+  @is_overdue(now) or @has_untold_news or @is_abandoned(now)
 }
 
 // Does what has been waiting on the clock. The timekeeper calls this once a second at most.
@@ -367,11 +398,11 @@ pub fn Village.tick(edit self, now: MonotonicTime) {
 fn Village.is_overdue(self, now: MonotonicTime) -> Bool {
   // Nobody has longer than the limit, and a holder who's connected has all of it.
   claim if @game is some(game) and @turn_began is some(began) {
-    if now - began >= @turn_limit {
+    if now - began >= @time_limits.turn {
       result
     } else {
       result
-        == (@villagers.get(game.meeting.stick.holder())?.presence is some(:away(since))
+        == (@villagers.get(game.meeting.stick.holder())?.presence is some(:away(since, _))
           and now - began >= 30s
           and now - since >= 30s)
     }
@@ -379,8 +410,9 @@ fn Village.is_overdue(self, now: MonotonicTime) -> Bool {
 
   game = @game else return false
   began = @turn_began else panic("the clock runs throughout a meeting")
-  now - began >= @turn_limit
-    or (@villagers[game.meeting.stick.holder()].presence is :away(since)
+  if @is_deserted() { return false }
+  now - began >= @time_limits.turn
+    or (@villagers[game.meeting.stick.holder()].presence is :away(since, _)
       and now - max(began, since) >= absence_limit)
 }
 

@@ -1,9 +1,13 @@
 import ./debate { Tactic }
 import ./stick { Headcount }
 
+const time_limits = TimeLimits { turn: 2m, keep: 5m }
+
 // Seat n has client n. The seed decides the hopes, and nothing else.
 fn village_in_meeting(headcount: Headcount, seed: u64) -> Village {
-  var village = Village("Oak", 2m), secret_rng = random.new(seed), public_rng = random.new(0)
+  var village = Village("Oak", time_limits)
+  var secret_rng = random.new(seed)
+  var public_rng = random.new(0)
   for seat in 0..headcount { village.join(ClientId(seat), "P{seat}") }
   village.game = Game {
     meeting: Meeting(Deal(hopes.deal(headcount, edit secret_rng)), 0),
@@ -54,7 +58,7 @@ test "until the scores, what I'm told doesn't depend on the others' hopes" (
 }
 
 fn village_of(names: [Str]) -> Village {
-  var village = Village("Oak", 2m)
+  var village = Village("Oak", time_limits)
   for seat, name in names { village.join(ClientId(seat), name) }
   village
 }
