@@ -7,7 +7,7 @@ A village debate game for four to eight players, served over TCP to any line-by-
 
 `--turn` is how long a player may hold the stick, and is two minutes by default. Each player connects, say with `nc 127.0.0.1 9000`, and types `join NAME`, or `join NAME VILLAGE` for a separate table. Once four are seated, any of them can type `start`. Nothing is saved or encrypted.
 
-A player who's cut off in a meeting comes back with the `rejoin` line that `join` gave them. If nobody is connected, the meeting's clocks stand still, and it's kept for five minutes, or as `--keep` says, unless everyone left by `quit`.
+A player who's cut off in a meeting comes back with the `rejoin` line that `join` gave them. If nobody is connected, the meeting's clocks stand still, and it's kept for five minutes, or as `--keep` says, unless everyone left by `quit`. At most 1,000 empty meetings are kept, and past that the one that has been empty longest is forgotten.
 
 ## The game
 There are four proposals, A to D. You secretly hope that two will stand (7 and 5 points), one will fall (6) and one will be deadlocked (3). Everyone holds the stick once in each of four rounds. The holder may play one card, against a proposal or a numbered argument, and then chooses who is heard next with `pass NAME`.

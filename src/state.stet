@@ -1,6 +1,6 @@
 // What all connections share: the villages, and an outbox for each client. A change runs on a
 // draft, so a command that's refused or panics leaves no trace.
-import shared_state { SharedState, Table, Tx, Visitor }
+import shared_state { KeyQueue, SharedState, Table, Tx, Visitor }
 import tasks
 import ./command { Command }
 import ./help
@@ -8,6 +8,7 @@ import ./refusal { Refusal }
 import ./village { ClientId, Departure, TimeLimits, Village }
 
 pub const max_outbox_size = 64 << 10  // A client that falls further behind is disconnected.
+const max_empty_meetings = 1000
 const output_added = tasks.Notify.new()
 const wrong_key = "! No seat is being kept for that key."
 
@@ -18,16 +19,20 @@ pub data Outbox { text: Text = "", is_last: Bool = false }
 
 type Client { village: Text? = none, outbox: Outbox = Outbox {} }
 
+// Someone is connected to each village but those in `empty_meetings`. So the listener's limit on
+// connections, with `max_empty_meetings`, bounds both tables.
 pub type State {
   time_limits: TimeLimits,
   clients: Table<ClientId, Client> = Table(),
   villages: Table<Text, Village> = Table(),
+  empty_meetings: KeyQueue<Text> = KeyQueue(),  // beginning with the one that's been empty longest
   clients_seen: Int = 0,
 }
 
 fn State.visit_tables(edit self, edit visitor: Visitor) {
   @clients.visit(edit visitor)
   @villages.visit(edit visitor)
+  @empty_meetings.visit(edit visitor)
 }
 
 pub fn new(time_limits: TimeLimits) -> SharedState<State> {
@@ -56,7 +61,18 @@ fn State.leave_village(edit self, edit tx: Tx, client: ClientId, how: Departure)
   @clients.at_to_edit(client).village = none
   @villages.at_to_edit(home).leave(client, how)
   @deliver_mail(edit tx, home)
-  if @villages.at(home).is_abandoned(Clock.monotonic()) { @villages.remove(home) }
+  if @villages.at(home).is_abandoned(Clock.monotonic()) { return @forget(home) }
+  if @villages.at(home).is_deserted() { @empty_meetings.push_back(home) }
+  if @empty_meetings.size() > max_empty_meetings and @empty_meetings.first() is some(oldest) {
+    @forget(oldest)
+  }
+}
+
+fn State.forget(edit self, home: Str) {
+  require @villages.at(home).is_deserted()
+
+  @villages.remove(home)
+  @empty_meetings.remove(home)
 }
 
 pub fn State.run(edit self, edit tx: Tx, client: ClientId, order: Command) fails Refusal {
@@ -96,7 +112,7 @@ fn State.rejoin(edit self, edit tx: Tx, client: ClientId, home: Str, key: Str) {
   edit place = @villages.get_to_edit(home) else return @dismiss(edit tx, client, wrong_key)
   match place.rejoin(client, key, Clock.monotonic()) {
     :wrong_key => return @dismiss(edit tx, client, wrong_key)
-    :resumed => {}
+    :resumed => @empty_meetings.remove(home)
     :took_over(previous) => {
       @clients.at_to_edit(previous).village = none
       @dismiss(edit tx, previous, "You have rejoined from somewhere else.")
@@ -114,7 +130,7 @@ pub fn State.villages_to_tick(self, now: MonotonicTime) -> List<Text> {
 pub fn State.tick(edit self, edit tx: Tx, home: Str) {
   if not @villages.has(home) { return }
   now = Clock.monotonic()
-  if @villages.at(home).is_abandoned(now) { return @villages.remove(home) }
+  if @villages.at(home).is_abandoned(now) { return @forget(home) }
   @villages.at_to_edit(home).tick(now)
   @deliver_mail(edit tx, home)
 }

@@ -336,3 +336,55 @@ test "however people come and go, a meeting is kept for its time, and nobody los
     }
   }
 }
+
+// Starts a meeting and cuts off all its players but the first, who is returned with their key.
+fn World.open_meeting(edit self, village: Str) -> (ClientId, Text) {
+  clients = List.filled_by(4, _ => @state.connect(edit @tx))
+  for seat, client in clients { @state.run(edit @tx, client, :join("P{seat}", village)) }
+  key = @state.take_outbox(clients[0]).text.cut_text("  rejoin {village} ").1 else panic("no key")
+  @state.run(edit @tx, clients[0], :act(:start))
+  for client in clients[1..] { @state.disconnect(edit @tx, client) }
+  (clients[0], key[..32])
+}
+
+fn World.leave_empty_meeting(edit self, village: Str) -> Text {
+  (client, key) = @open_meeting(village)
+  @state.disconnect(edit @tx, client)
+  key
+}
+
+// Returns the new connection, if the key got it a seat.
+fn World.use_key(edit self, village: Str, key: Str) -> ClientId? {
+  client = @state.connect(edit @tx)
+  @state.run(edit @tx, client, :rejoin(village, key))
+  if @state.is_seated(client) { client } else { none }
+}
+
+test "of 1,001 empty meetings the first is forgotten, and an older one with a player goes on" {
+  var world = World { people: [] }
+  (stayer, _) = world.open_meeting("Old")
+  keys = List.filled_by(1001, n => world.leave_empty_meeting("V{n}"))
+  for n, key in keys { expect (world.use_key("V{n}", key) is none) == (n == 0) }
+
+  _ = world.state.take_outbox(stayer)
+  world.state.run(edit world.tx, stayer, :act(:who))
+  expect world.state.take_outbox(stayer).text.starts_with("== Round 1 of 4 ==")
+}
+
+test "a meeting counts as empty only from its latest departure, and until it's forgotten" {
+  var world = World { people: [] }
+
+  // This one runs out of time, and its village meets again.
+  _ = world.leave_empty_meeting("Again")
+  world.wait(5m)
+  _ = world.open_meeting("Again")
+
+  // Someone comes back to V0 and stays, and someone comes back to V1 and leaves.
+  keys = List.filled_by(1000, n => world.leave_empty_meeting("V{n}"))
+  expect world.use_key("V0", keys[0]) is not none
+  world.state.disconnect(edit world.tx, world.use_key("V1", keys[1]) else panic("V1 is kept"))
+
+  for n in 1000..1002 { _ = world.leave_empty_meeting("V{n}") }
+  for n in 0..1002 { expect world.state.villages.has("V{n}") == (n != 2) }
+  expect world.state.villages.has("Again")
+}
