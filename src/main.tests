@@ -58,13 +58,27 @@ test "a web page can't send commands behind an overlong address" with scenarios 
   })
 }
 
-test "only a visitor with no seat is dropped for being silent" with scenarios {
+test "only a visitor with no seat is dropped after ten silent minutes" with scenarios {
   with_server(() => {
     _ = send("Ann", "join ann")
     _ = receive("visitor")
     wait(11m)
     expect receive("visitor") == "! You were silent for too long.\n"
     expect send("Ann", "quit") == "Farewell.\n"
+  })
+}
+
+test "eight who go quiet close a village for thirty minutes, and no longer" with scenarios {
+  with_server(() => {
+    for i in 0..8 { _ = send("p{i}", "join p{i}") }
+    wait(30m - 5s)
+    expect send("Eve", "join eve").contains("! That village is full.")
+    wait(7s)
+    expect send("Eve", "join eve").ends_with("Here now: Eve.\n")
+    for i in 0..8 {
+      reply = write_bytes("p{i}", "", 1s)
+      expect reply.is_closed() and reply.bytes().ends_with("! You were silent for too long.\n")
+    }
   })
 }
 
