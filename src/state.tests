@@ -388,3 +388,72 @@ test "a meeting counts as empty only from its latest departure, and until it's f
   for n in 0..1002 { expect world.state.villages.has("V{n}") == (n != 2) }
   expect world.state.villages.has("Again")
 }
+
+// These add up to thirty minutes, and to a second either side of it.
+table Lull | seconds: Int {
+  moment   | 1
+  half     | 900
+  almost   | 1799
+}
+
+type Deed = types(Seat, Line) | takes_over(Seat) | meet | finish_meeting | wait(Lull)
+type Deeds = List<Deed> where it.size <= 24
+
+// How many seconds each of the four has been silent, as the rules count it, if they have a seat.
+data Silences { by_person: List<Int?> = List.filled(4, 0), is_meeting: Bool = false }
+
+// Whoever has lost their seat joins again, and anyone else types the line.
+fn Silences.enter(edit self, edit world: World, person: Seat, line: Str) {
+  if @by_person[person] is none { world.people[person].heard = "" }
+  reply = world.ask(person, if @by_person[person] is none { "join P{person} Oak" } else { line })
+  @by_person[person] = 0
+  if reply.contains("calls the meeting to order") { @is_meeting = true }
+  @check(edit world)
+}
+
+fn Silences.wait(edit self, edit world: World, seconds: Int) {
+  world.wait(1s * seconds)
+  @by_person = @by_person.map(silence => silence.map(time => time + seconds))
+  @check(edit world)
+}
+
+// Expects just those who have been silent for too long to have been told so, and to have no seat.
+fn Silences.check(edit self, edit world: World) {
+  if world.is_over() {
+    for edit person in world.people { person.heard = person.heard.replace(scores_heading, "") }
+    self = Silences {}
+  }
+
+  for person in 0..4 {
+    if not @is_meeting and @by_person[person] is some(time) and time >= 1800 {
+      @by_person[person] = none
+    }
+
+    Person { client, heard } = world.people[person]
+    expect heard.ends_with("! You were silent for too long.\n") == (@by_person[person] is none)
+    expect (client is none) == (@by_person[person] is none)
+  }
+
+  expect world.state.villages.has("Oak") == @by_person.any(silence => silence is not none)
+}
+
+test "whatever people type, a seat is freed after just thirty silent minutes outside a meeting" (
+  deeds: Deeds,
+) {
+  var world = table_of_four(), silences = Silences {}
+  for deed in deeds + [:finish_meeting, :wait(:almost), :wait(:moment)] {
+    match deed {
+      :types(person, line) => if lines[line] != "quit" {
+        silences.enter(edit world, person, lines[line])
+      }
+      :takes_over(person) => if silences.by_person[person] is not none {
+        older = world.people[person].client.take() else panic("they have a seat")
+        silences.enter(edit world, person, "rejoin Oak {key_in(world.people[person].heard)}")
+        world.state.disconnect(edit world.tx, older)
+      }
+      :meet => for person in [0, 1, 2, 3, 0] { silences.enter(edit world, person, "start") }
+      :finish_meeting => while silences.is_meeting { silences.wait(edit world, 120) }
+      :wait(lull) => silences.wait(edit world, lull.seconds)
+    }
+  }
+}
