@@ -1,7 +1,7 @@
 # Notes
 
 ## Open questions
-- **May a silent player keep a seat forever?** Outside a meeting they do, so eight idle connections close Greenhollow, and enough of them fill the server. The alternative is to drop them after an hour or so, along with anyone who waits that long for friends.
+None.
 
 ## Rules that must always hold
 1. An argument stands exactly when every objection to it has fallen, and falls exactly when a standing one attacks it.
@@ -29,6 +29,7 @@
 - Someone who leaves during a meeting keeps their seat, their turns and their score until it ends. `rejoin` with the key from `join` gets the seat back, and closes any older connection to it, whose waiting lines are ignored. A wrong key closes the connection.
 - Nobody joins a village during its meeting, even one that nobody is connected to. Outside a meeting, a village is forgotten as soon as it's empty.
 - An empty meeting is kept from its latest departure, and an absent holder's 30 seconds stand still with the turn's clock. It's forgotten at once if every player last left by `quit`. Any other end of a connection counts as being cut off.
+- Outside a meeting, a seated player's silence is counted from their last line or the end of their last meeting, whichever is later. Any line counts once it has ended, even a blank, refused or overlong one.
 - Time limits are looked at once a second, so each may run up to a second over.
 - A name of a player or a village is 1 to 16 ASCII letters or digits, in any case. The default village is Greenhollow. Anyone who knows a village's name may join it.
 - A refusal begins with `!`. A mistyped line, one with control characters and one over 512 bytes are refused without closing the connection, since people type them by hand.

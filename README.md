@@ -9,6 +9,8 @@ A village debate game for four to eight players, served over TCP to any line-by-
 
 A player who's cut off in a meeting comes back with the `rejoin` line that `join` gave them. If nobody is connected, the meeting's clocks stand still, and it's kept for five minutes, or as `--keep` says, unless everyone left by `quit`. At most 1,000 empty meetings are kept, and past that the one that has been empty longest is forgotten.
 
+Outside a meeting, a seated player who sends no line for 30 minutes, or as `--idle` says, is disconnected, which frees their seat. A blank line is enough to keep it. Each of the three times has to be at least 1s.
+
 ## The game
 There are four proposals, A to D. You secretly hope that two will stand (7 and 5 points), one will fall (6) and one will be deadlocked (3). Everyone holds the stick once in each of four rounds. The holder may play one card, against a proposal or a numbered argument, and then chooses who is heard next with `pass NAME`.
 

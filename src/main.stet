@@ -18,15 +18,16 @@ type TimeLimit = Duration where it >= 1s, "has to be at least 1s"
 
 // Serves Who Holds the Stick, a village debate game.
 data Options is cli.Cli {
-  listen: net.Address,   // where players connect
-  turn: TimeLimit = 2m,  // how long a player may hold the stick
-  keep: TimeLimit = 5m,  // how long a meeting is kept while nobody is connected to it
+  listen: net.Address,    // where players connect
+  turn: TimeLimit = 2m,   // how long a player may hold the stick
+  keep: TimeLimit = 5m,   // how long a meeting is kept while nobody is connected to it
+  idle: TimeLimit = 30m,  // how long a seated player may be silent outside a meeting
 }
 
 // The exit code is 2 for a bad option, and 1 for any other failure.
 fn main() {
-  Options { listen: address, turn, keep } = cli.read<Options>("stick")
-  with Shared = state.new(TimeLimits { turn, keep }) {
+  Options { listen: address, turn, keep, idle } = cli.read<Options>("stick")
+  with Shared = state.new(TimeLimits { turn, keep, idle }) {
     has_listened = listener.serve(
       address.host,
       address.port,

@@ -82,6 +82,49 @@ test "eight who go quiet close a village for thirty minutes, and no longer" with
   })
 }
 
+test "any whole line keeps a seat, and silence or part of a line doesn't" with scenarios {
+  with_options("--idle 3s", () => {
+    (from_ann, from_bob) =
+      (each("", "x", "x".repeat(600)), each("", "dance", "start", "x".repeat(600)))
+    for name in ["Ann", "Bob"] { _ = send(name, "join {name}") }
+    var to_ann = "", to_bob = "", is_closed = false
+
+    // Each time around takes a second at most.
+    for _ in 0..5 {
+      wait(600ms)
+      to_bob.add(send("Bob", from_bob))
+      if is_closed { continue }
+      reply = write_bytes("Ann", from_ann, 200ms)
+      to_ann.add(reply.bytes().utf8_lossy())
+      is_closed = reply.is_closed()
+    }
+
+    expect is_closed and to_ann.ends_with("Ann, Bob.\n! You were silent for too long.\n")
+    expect (to_bob + receive("Bob")).contains("Ann leaves.\n")
+    expect send("another", "join ann").ends_with("Here now: Bob, Ann.\n")
+  })
+}
+
+test "nobody is dropped for silence in a meeting, and it's counted again from the scores"
+    with scenarios {
+  with_options("--idle 3s --turn 1s", () => {
+    for name in four { _ = send(name, "join {name}") }
+    scores =
+      scenarios.write_bytes_until("Ann", "start\n", 40s, reply => reply.bytes().contains(" wins"))
+    expect scores.bytes().contains(" wins")
+    wait(2s)
+    for name in four[1..] {
+      expect receive(name).ends_with("To meet again, type: start\n")
+    }
+
+    wait(1500ms)
+    for name in four {
+      reply = write_bytes(name, "", 200ms)
+      expect reply.is_closed() and reply.bytes() == "! You were silent for too long.\n".bytes
+    }
+  })
+}
+
 test "a shutdown tells the players, and doesn't wait for them" with scenarios {
   with_server(() => {
     _ = send("Ann", "join ann")
@@ -367,7 +410,7 @@ test "if one is cut off and the rest quit, all four can come back, even at once"
 
 test "a time limit has to be at least a second" with scenarios {
   scenarios.run(main, autostart: false, () => {
-    option = each("--turn", "--keep")
+    option = each("--turn", "--keep", "--idle")
     ended = scenarios.run_command("--listen 127.0.0.1:8090 {option} {each("0s", "999ms")}")
     expect ended.exit_code == 2 and ended.stderr.contains("{option}: has to be at least 1s")
   })

@@ -11,6 +11,7 @@ pub const max_outbox_size = 64 << 10  // A client that falls further behind is d
 const max_empty_meetings = 1000
 const output_added = tasks.Notify.new()
 const wrong_key = "! No seat is being kept for that key."
+pub const too_silent = "! You were silent for too long."
 
 pub shared port Shared = SharedState<State>
 
@@ -104,7 +105,20 @@ pub fn State.run(edit self, edit tx: Tx, client: ClientId, order: Command) fails
     }
   }
 
+  @note_line(client)
   if @home_of(client) is some(home) { @deliver_mail(edit tx, home) }
+}
+
+// Answers a line that couldn't be read, or that `run` refused.
+pub fn State.refuse(edit self, edit tx: Tx, client: ClientId, reason: Refusal) {
+  if @clients.at(client).outbox.is_last { return }
+  @note_line(client)
+  @tell(edit tx, client, "! {reason.message}")
+}
+
+fn State.note_line(edit self, client: ClientId) {
+  home = @home_of(client) else return
+  @villages.at_to_edit(home).note_line(client, Clock.monotonic())
 }
 
 fn State.rejoin(edit self, edit tx: Tx, client: ClientId, home: Str, key: Str) {
@@ -133,6 +147,11 @@ pub fn State.tick(edit self, edit tx: Tx, home: Str) {
   if @villages.at(home).is_abandoned(now) { return @forget(home) }
   @villages.at_to_edit(home).tick(now)
   @deliver_mail(edit tx, home)
+
+  // Their seats are freed now, since a client that reads slowly can put off its connection's end.
+  idlers = @villages.at(home).idlers(now)
+  for client in idlers { @dismiss(edit tx, client, too_silent) }
+  for client in idlers { @leave_village(edit tx, client, :cut_off) }
 }
 
 fn State.home_of(self, client: ClientId) -> Text? { @clients.get(client)?.village }
@@ -144,7 +163,7 @@ fn State.deliver_mail(edit self, edit tx: Tx, home: Str) {
   for letter in mail { @tell(edit tx, letter.to, letter.text) }
 }
 
-pub fn State.tell(edit self, edit tx: Tx, client: ClientId, text: Str) {
+fn State.tell(edit self, edit tx: Tx, client: ClientId, text: Str) {
   edit outbox = @clients.at_to_edit(client).outbox
   if outbox.is_last { return }
   outbox.is_last = outbox.text.size + text.size > max_outbox_size

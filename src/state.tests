@@ -2,7 +2,7 @@ import random { Rng }
 import ./hopes
 import ./stick { Headcount }
 
-const time_limits = TimeLimits { turn: 2m, keep: 5m }
+const time_limits = TimeLimits { turn: 2m, keep: 5m, idle: 30m }
 
 test "an outbox that nobody empties stops growing, and ends its connection" {
   var state = State { time_limits }, tx = Tx.for_test()
@@ -90,7 +90,7 @@ fn World.enter(edit self, person: Size, line: Str) {
   client = @people[person].client else @state.connect(edit @tx)
   @people[person].client = client
   @state.run(edit @tx, client, command.parse(line)) catch reason {
-    @state.tell(edit @tx, client, "! {reason.message}")
+    @state.refuse(edit @tx, client, reason)
   }
 
   @listen()

@@ -36,7 +36,7 @@ pub fn handle_connection(edit connection: listener.Connection) {
     connection.send(outbox.text)
     if outbox.is_last { return }
 
-    // A player with a seat may only listen for a long time. TCP keepalive drops a dead one.
+    // Once a player has a seat, their village decides how long they may be silent.
     if shared_state.read(Shared, all => all.is_seated(visit.client)) {
       connection.idle_timeout = forever
     }
@@ -80,7 +80,7 @@ fn run_line(client: ClientId, line: [u8]) {
 }
 
 fn refuse(client: ClientId, reason: Refusal) {
-  shared_state.change(Shared, (all, tx) => all.tell(edit tx, client, "! {reason.message}"))
+  shared_state.change(Shared, (all, tx) => all.refuse(edit tx, client, reason))
 }
 
 // The listener calls this whenever a connection ends, unless handle_connection returned normally.
@@ -88,7 +88,7 @@ pub fn send_goodbye(socket: net.Conn, reason: listener.EndReason) {
   match reason {
     :full => _ = Net.write(socket, "! The server is full. Try again later.\n")
     :draining => _ = Net.write(socket, "! The server is shutting down.\n")
-    :idle => _ = Net.write(socket, "! You were silent for too long.\n")
+    :idle => _ = Net.write(socket, "{state.too_silent}\n")
     :too_long | :stopped(_) | :closed | :aborted => {}
   }
 }

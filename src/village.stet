@@ -30,13 +30,21 @@ pub data Letter { to: ClientId, text: Text }
 pub data TimeLimits {
   turn: Duration,  // for holding the stick
   keep: Duration,  // for a meeting that nobody is connected to
+  idle: Duration,  // for a seated player's silence outside a meeting
 }
 
 pub type Departure = quit | cut_off
 
 // Someone who leaves during a meeting keeps their seat until it ends.
 type Presence = here(ClientId) | away(since: MonotonicTime, how: Departure)
-type Villager { name: Text, key: Text, presence: Presence, breath: Bucket }
+
+type Villager {
+  name: Text,
+  key: Text,
+  presence: Presence,
+  breath: Bucket,
+  last_line: MonotonicTime,
+}
 
 pub type Village {
   name: Text,
@@ -44,6 +52,7 @@ pub type Village {
   villagers: List<Villager> = [],  // by seat
   game: Game? = none,
   turn_began: MonotonicTime? = none,
+  last_meeting_ended: MonotonicTime = MonotonicTime.distant_past(),
   spare_breath: List<Bucket> = [],  // from the seats that were given up
   door: Bucket,
   has_untold_news: Bool = false,  // whether someone came or went without being announced
@@ -127,10 +136,11 @@ pub fn Village.join(edit self, client: ClientId, name: Str) {
   if @villagers.size >= max_villagers { fail Refusal.village_full }
 
   key = codec.hex(Random.bytes(16))
+  now = Clock.monotonic()
 
   // If every newcomer had a full bucket, a talker could fill theirs by leaving and joining again.
-  breath = @spare_breath.pop() else Bucket.full(chat_limit, Clock.monotonic())
-  @villagers.push(Villager { name, key, presence: :here(client), breath })
+  breath = @spare_breath.pop() else Bucket.full(chat_limit, now)
+  @villagers.push(Villager { name, key, presence: :here(client), breath, last_line: now })
   seat = @villagers.size - 1
   @tell(seat, "If you're cut off in a meeting, come back with:\n  rejoin {@name} {key}")
   hint = if @villagers.size >= min_villagers { "\nWhen everyone is here, type: start" } else { "" }
@@ -226,6 +236,19 @@ fn Village.free_empty_seats(edit self) {
   }
 
   @villagers.retain(villager => villager.presence is :here(_))
+}
+
+// Any line shows that a player is still there, even one that's blank or refused.
+pub fn Village.note_line(edit self, client: ClientId, now: MonotonicTime) {
+  @villagers[@seat_of(client)].last_line = now
+}
+
+// Returns those who have been silent for too long to keep their seats.
+pub fn Village.idlers(self, now: MonotonicTime) -> List<ClientId> {
+  if @game is not none { return [] }
+  @villagers
+    .filter(villager => now - max(villager.last_line, @last_meeting_ended) >= @time_limits.idle)
+    .filter_map(villager => if villager.presence is :here(client) { client } else { none })
 }
 
 pub fn Village.act(edit self, client: ClientId, action: Action) {
@@ -354,6 +377,7 @@ fn Village.pass(edit self, seat: Size, next: Size?) {
     ending = "{game.names[seat]} lays down the stick.\n{game.results()}"
     @game = none
     @turn_began = none
+    @last_meeting_ended = Clock.monotonic()
     @announce(ending)
     @free_empty_seats()
     return
@@ -376,7 +400,7 @@ pub fn Village.needs_tick(self, now: MonotonicTime) -> Bool {
   // The timekeeper asks this of every village, where a panic would end the whole server.
   claim never panics
 
-  @is_overdue(now) or @has_untold_news or @is_abandoned(now)
+  @is_overdue(now) or @has_untold_news or @is_abandoned(now) or not @idlers(now).is_empty()
 }
 
 // Does what has been waiting on the clock. The timekeeper calls this once a second at most.

@@ -1,7 +1,7 @@
 import ./debate { Tactic }
 import ./stick { Headcount }
 
-const time_limits = TimeLimits { turn: 2m, keep: 5m }
+const time_limits = TimeLimits { turn: 2m, keep: 5m, idle: 30m }
 
 // Seat n has client n. The seed decides the hopes, and nothing else.
 fn village_in_meeting(headcount: Headcount, seed: u64) -> Village {
