@@ -12,7 +12,9 @@ A player who's cut off in a meeting comes back with the `rejoin` line that `join
 Outside a meeting, a seated player who sends no line for 30 minutes, or as `--idle` says, is disconnected, which frees their seat. A blank line is enough to keep it. Each of the three times has to be at least 1s.
 
 ## The game
-There are four proposals, A to D. You secretly hope that two will stand (7 and 5 points), one will fall (6) and one will be deadlocked (3). Everyone holds the stick once in each of four rounds. The holder may play one card, against a proposal or a numbered argument, and then chooses who is heard next with `pass NAME`.
+There are four proposals, A to D. You secretly hope that two will stand, one will fall and one will be deadlocked. Those hopes are worth 7, 6, 5 and 3 points, in a random order that's drawn for you alone, so a deadlock may be worth 7 to you and 3 to someone else. Your board shows your points, and the final scores show everyone's.
+
+Everyone holds the stick once in each of four rounds. The holder may play one card, against a proposal or a numbered argument, and then chooses who is heard next with `pass NAME`.
 
 | You have | Play it with | What it does |
 |-|-|-|

@@ -24,6 +24,8 @@ pub const commands = """
 pub const rules = """
   The village has four proposals to settle. You secretly hope that two will stand,
   one will fall and one will end in deadlock. Nobody else wants quite what you do.
+  Your hopes are worth 7, 6, 5 and 3 points, in a secret order that's drawn for you
+  alone. So a deadlock may be worth 7 to you and 3 to your neighbour.
 
   There are four rounds, and everyone holds the stick once in each. The holder may
   play one card against a proposal or an earlier argument, and then hands the stick

@@ -1,26 +1,26 @@
 // What each villager secretly wants, and what it's worth.
+import arrays
 import random { Rng }
 import ./debate { proposal_count }
 import ./standing { Standing }
 import ./stick { Headcount }
 
-// Everyone has one of each, so all play for the same points. A deadlock is the easiest result to
-// get, and no two choices of hopes add up to the same score.
-pub table Hope | wants: Standing | points: u8 {
-  dearest      | :stands         | 7
-  dreaded      | :fallen         | 6
-  liked        | :stands         | 5
-  stalled      | :deadlocked     | 3
-}
+pub data Hope { wants: Standing, points: u8 }
 
 // One villager's hope for each proposal.
 pub type Hopes = [Hope; proposal_count]
 
-// No rotation of one of these wants the same results as any other.
-const patterns: [Hopes; 3] = [
-  [:dearest, :liked, :dreaded, :stalled],
-  [:liked, :dearest, :stalled, :dreaded],
-  [:dearest, :dreaded, :liked, :stalled],
+// Everyone plays for these points. No two choices of them add up to the same score.
+const stakes: [u8; proposal_count] = [7, 6, 5, 3]
+
+// The result that's wanted for each proposal.
+type Pattern = [Standing; proposal_count]
+
+// No rotation of one of these is the same as any other.
+const patterns: [Pattern; 3] = [
+  [:stands, :stands, :fallen, :deadlocked],
+  [:stands, :stands, :deadlocked, :fallen],
+  [:stands, :fallen, :stands, :deadlocked],
 ]
 
 pub spec fn all_differ(dealt: [Hopes]) -> Bool {
@@ -66,18 +66,30 @@ pub fn deal(headcount: Headcount, edit rng: Rng) -> List<Hopes> {
 
   first = rng.below(patterns.size)
   shift = rng.below(proposal_count)
-  var dealt = List.filled_by(
-    headcount,
-    n => rotate(patterns[(first + n / proposal_count) % patterns.size], n + shift),
-  )
+  var dealt = List.filled_by(headcount, n => {
+    wanted = rotate(patterns[(first + n / proposal_count) % patterns.size], n + shift)
+    spread_points(wanted, edit rng)
+  })
+
   rng.shuffle(edit dealt)
   dealt
 }
 
-fn rotate(pattern: Hopes, steps: Size) -> Hopes {
-  var hopes = pattern
-  for at in 0..proposal_count { hopes[at] = pattern[(at + steps) % proposal_count] }
-  hopes
+fn rotate(pattern: Pattern, steps: Size) -> Pattern {
+  var wanted = pattern
+  for at in 0..proposal_count { wanted[at] = pattern[(at + steps) % proposal_count] }
+  wanted
+}
+
+// Each villager's points have an order of their own, which makes ties rarer.
+fn spread_points(wanted: Pattern, edit rng: Rng) -> Hopes {
+  var points = stakes
+  rng.shuffle(edit points)
+  hopes_for(wanted, points)
+}
+
+pub fn hopes_for(wanted: [Standing; proposal_count], points: [u8; proposal_count]) -> Hopes {
+  arrays.map([0, 1, 2, 3], at => Hope { wants: wanted[at], points: points[at] })
 }
 
 // `standings` begins with the proposals' results.

@@ -161,10 +161,15 @@ test "a meeting needs four, and nobody joins or restarts it once it has begun" w
   })
 }
 
+fn score_if_all_stand(board: Str) -> Int {
+  [7, 6, 5, 3].filter(points => board.contains("({points} to you if it stands)")).sum()
+}
+
 test "a meeting is played to its scores, and then the village meets again" with scenarios {
   with_server(() => {
     order = open_meeting()
     [a, b, c, d] = order else panic("four are seated")
+    scores = order.map(name => score_if_all_stand(send(name, "board")))
     expect send(b, "play evidence A") == "! You don't hold the stick.\n"
     expect send(a, "play evidence 1") == "! No argument has that number yet.\n"
     expect send(a, "play evidence A Too dear") == """
@@ -183,7 +188,8 @@ test "a meeting is played to its scores, and then the village meets again" with 
     }
 
     expect send(d, "play evidence 1").ends_with("A stands.\n> Now pass to close the meeting.\n")
-    expect send(d, "pass").contains("{a} wins the tie")
+    best = [0, 1, 2, 3].filter(turn => scores[turn] == scores.max()).map(turn => order[turn])
+    expect send(d, "pass").contains("{best[0]} wins{if best.size > 1 { " the tie" } else { "!" }}")
     expect receive(b).contains("== The village has decided ==")
     expect send(b, "start").contains("Your cards: 3 evidence, 1 quarrel, 1 bargain.")
   })
@@ -487,7 +493,9 @@ test "however a line is split, news gets through between its parts, and it has o
 test "anyone can read the help and the rules" with scenarios {
   with_server(() => {
     expect send("visitor", "help").contains("play bargain A unless B")
-    expect send("visitor", "rules").contains("A circle with no outside answer is deadlocked.")
+    rules = send("visitor", "rules")
+    expect rules.contains("A circle with no outside answer is deadlocked.")
+    expect rules.contains("7, 6, 5 and 3 points")
   })
 }
 

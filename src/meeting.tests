@@ -1,13 +1,13 @@
 import random
-import ./hopes { Hopes }
+import ./hopes { Hopes, hopes_for }
 
 // Seat 0 opens.
 fn meeting_of_four() -> Meeting {
   dealt: List<Hopes> = [
-    [:dearest, :liked, :dreaded, :stalled],
-    [:liked, :dreaded, :stalled, :dearest],
-    [:dreaded, :stalled, :dearest, :liked],
-    [:stalled, :dearest, :liked, :dreaded],
+    hopes_for([:stands, :stands, :fallen, :deadlocked], [7, 5, 6, 3]),
+    hopes_for([:stands, :fallen, :deadlocked, :stands], [5, 6, 3, 7]),
+    hopes_for([:fallen, :deadlocked, :stands, :stands], [6, 3, 7, 5]),
+    hopes_for([:deadlocked, :stands, :stands, :fallen], [3, 7, 5, 6]),
   ]
   Meeting(Deal(dealt), 0)
 }
@@ -64,6 +64,18 @@ test "after four rounds the decisions are final, and are scored" {
   expect game.stick.past_rounds.size == 3
   expect game.object(each(0..4), :evidence, 0) fails :no_meeting
   expect game.placings().map(each => (each.seat, each.score)) == [(0, 18), (1, 12), (3, 7), (2, 5)]
+}
+
+test "the same result is worth what each villager was dealt for it" {
+  dealt: List<Hopes> = [
+    hopes_for([:stands, :stands, :fallen, :deadlocked], [3, 6, 5, 7]),
+    hopes_for([:stands, :fallen, :deadlocked, :stands], [7, 3, 6, 5]),
+    hopes_for([:fallen, :deadlocked, :stands, :stands], [7, 6, 5, 3]),
+    hopes_for([:deadlocked, :stands, :stands, :fallen], [3, 7, 6, 5]),
+  ]
+  var game = Meeting(Deal(dealt), 0)
+  game.pass_to_the_end()
+  expect game.placings().map(each => (each.seat, each.score)) == [(3, 13), (1, 12), (0, 9), (2, 8)]
 }
 
 test "a tie goes to whoever spoke earlier in the last round" {

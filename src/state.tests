@@ -147,6 +147,11 @@ fn transcripts(headcount: Headcount, secret: u64, steps: [Step]) -> List<Text> {
   }
 }
 
+fn differ_in_results_and_points(one: hopes.Hopes, other: hopes.Hopes) -> Bool {
+  one.map(hope => hope.wants) != other.map(hope => hope.wants)
+    and one.map(hope => hope.points) != other.map(hope => hope.points)
+}
+
 // Finds a seed that deals `me` the same hopes as seed 0 does, and everyone else different ones.
 fn other_secret(headcount: Headcount, me: Size) -> u64 {
   var first_rng = random.new(0), secret: u64 = 0
@@ -155,7 +160,11 @@ fn other_secret(headcount: Headcount, me: Size) -> u64 {
     secret += 1
     var rng = random.new(secret)
     dealt = hopes.deal(headcount, edit rng)
-    if every seat in 0..headcount { (dealt[seat] == first[seat]) == (seat == me) } { return secret }
+    if dealt[me] == first[me] and every seat in 0..headcount {
+      seat == me or differ_in_results_and_points(dealt[seat], first[seat])
+    } {
+      return secret
+    }
   }
 }
 

@@ -147,8 +147,8 @@ pub fn Game.results(self) -> Text {
   for placing in placings {
     var cells: List<Text> = ["", @names[placing.seat], "{placing.score}"]
     for proposal, hope in @meeting.deal.hopes_of(placing.seat) {
-      gain = if standings[proposal] == hope.wants { " +{hope.points}" } else { "" }
-      cells.push("{label(proposal)} {hope.wants.name}{gain}")
+      points = if standings[proposal] == hope.wants { "+{hope.points}" } else { "({hope.points})" }
+      cells.push("{label(proposal)} {hope.wants.name} {points}")
     }
 
     rows.push(cells)

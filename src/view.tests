@@ -1,12 +1,12 @@
 import ./debate { Tactic }
-import ./hopes { Deal, Hopes }
+import ./hopes { Deal, Hopes, hopes_for }
 
 fn game_of_four() -> Game {
   dealt: List<Hopes> = [
-    [:dearest, :liked, :dreaded, :stalled],
-    [:liked, :dreaded, :stalled, :dearest],
-    [:dreaded, :stalled, :dearest, :liked],
-    [:stalled, :dearest, :liked, :dreaded],
+    hopes_for([:stands, :stands, :fallen, :deadlocked], [7, 5, 6, 3]),
+    hopes_for([:stands, :fallen, :deadlocked, :stands], [5, 6, 3, 7]),
+    hopes_for([:fallen, :deadlocked, :stands, :stands], [6, 3, 7, 5]),
+    hopes_for([:deadlocked, :stands, :stands, :fallen], [3, 7, 5, 6]),
   ]
   agenda =
     ["Bridge", "Geese", "Bell", "Marsh"].map(title => Topic { title, subject: "", objections: [] })
@@ -63,12 +63,18 @@ test "the results reveal everyone's hopes" {
       fallen      C. Bell
       stands      D. Marsh
     The scores, and what each had hoped for:
-      Ann  18  A stands +7   B stands +5   C fallen +6   D deadlocked
-      Bob  12  A stands +5   B fallen      C deadlocked  D stands +7
-      Di    7  A deadlocked  B stands +7   C stands      D fallen
-      Cy    5  A fallen      B deadlocked  C stands      D stands +5
+      Ann  18  A stands +7       B stands +5       C fallen +6       D deadlocked (3)
+      Bob  12  A stands +5       B fallen (6)      C deadlocked (3)  D stands +7
+      Di    7  A deadlocked (3)  B stands +7       C stands (5)      D fallen (6)
+      Cy    5  A fallen (6)      B deadlocked (3)  C stands (7)      D stands +5
     Ann wins! To meet again, type: start
     """
+}
+
+test "a tie is announced as one" {
+  var game = game_of_four()
+  while game.meeting.phase is not :over { game.pass_left() }
+  expect game.results().contains("Ann wins the tie, by speaking earlier in the last round!")
 }
 
 test "the roll call shows who has been heard, and their cards" {

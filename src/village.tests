@@ -1,4 +1,5 @@
 import ./debate { Tactic }
+import ./standing { Standing }
 import ./stick { Headcount }
 
 const time_limits = TimeLimits { turn: 2m, keep: 5m, idle: 30m }
@@ -20,6 +21,10 @@ fn village_in_meeting(headcount: Headcount, seed: u64) -> Village {
   village
 }
 
+fn Village.results_wanted_by(self, seat: Size) -> List<Standing> {
+  @current().meeting.deal.hopes_of(seat).map(hope => hope.wants)
+}
+
 // Returns all that seat 0 learns from someone's action.
 fn Village.overheard(edit self, seat: Size, action: Action) -> List<Text> {
   @act(ClientId(seat), action) catch reason { @tell(seat, reason.message) }
@@ -33,7 +38,7 @@ test "until the scores, what I'm told doesn't depend on the others' hopes" (
   var one = village_in_meeting(headcount, 0), seed: u64 = 1
   var other = village_in_meeting(headcount, seed)
   while one.current().meeting.deal.hopes_of(0) != other.current().meeting.deal.hopes_of(0)
-      or one.current().meeting.deal.hopes_of(1) == other.current().meeting.deal.hopes_of(1) {
+      or one.results_wanted_by(1) == other.results_wanted_by(1) {
     seed += 1
     other = village_in_meeting(headcount, seed)
   }
@@ -64,17 +69,20 @@ fn village_of(names: [Str]) -> Village {
 }
 
 test "keys, hopes, the opener and who follows a time-out are all left to chance" {
-  var keys = Set<Text>(), dealt = List<hopes.Hopes>(), orders = Set<List<Size>>()
-  for _ in 0..200 {
+  var keys = Set<Text>(), orders = Set<List<Size>>()
+  var wanted = Set<List<Standing>>(), points = Set<List<u8>>()
+  for _ in 0..500 {
     var village = village_of(["Ann", "Bob", "Cy", "Di"])
     village.act(ClientId(0), :start)
     village.tick(Clock.monotonic() + 3m)
     keys.add(village.villagers[0].key)
-    dealt.push_unique(village.current().meeting.deal.hopes_of(0))
+    dealt = village.current().meeting.deal.hopes_of(0)
+    wanted.add(dealt.map(hope => hope.wants))
+    points.add(dealt.map(hope => hope.points))
     orders.add(village.current().meeting.stick.heard)
   }
 
-  expect keys.size == 200 and dealt.size == 12 and orders.size == 4 * 3
+  expect keys.size == 500 and wanted.size == 12 and points.size == 24 and orders.size == 4 * 3
 }
 
 test "the stick goes to the villager of exactly that name" {

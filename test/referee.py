@@ -55,6 +55,7 @@ class Player:
         assert board == judge(objectors), text
         hopes = re.findall(r"\((\d) to you if it (.*)\)", text)[-4:]
         assert self.hopes in (None, hopes)
+        assert sorted(points for points, _ in hopes) == list("3567"), text
         self.hopes = hopes
 
     def play(self, objectors, target, rng):
@@ -115,6 +116,17 @@ def check_scores(last_round, final):
         assert [(name, int(score)) for name, score in shown] == placings, text
         assert f"{max(scores, key=scores.get)} wins" in text, text
         assert ("wins the tie" in text) == is_tied, text
+        for other in last_round:
+            [row] = re.findall(rf"(?m)^  {other.name} +\d+ +(.*)$", text)
+            assert re.split("  +", row) == revealed(other.hopes, final), text
+
+
+def revealed(hopes, final):
+    return [
+        f"{proposal} {RESULTS[result]} "
+        + (f"+{points}" if final[proposal] == RESULTS[result] else f"({points})")
+        for proposal, (points, result) in zip(PROPOSALS, hopes)
+    ]
 
 
 def main():
