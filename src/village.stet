@@ -245,10 +245,17 @@ pub fn Village.note_line(edit self, client: ClientId, now: MonotonicTime) {
 
 // Returns those who have been silent for too long to keep their seats.
 pub fn Village.idlers(self, now: MonotonicTime) -> List<ClientId> {
-  if @game is not none { return [] }
-  @villagers
-    .filter(villager => now - max(villager.last_line, @last_meeting_ended) >= @time_limits.idle)
-    .filter_map(villager => if villager.presence is :here(client) { client } else { none })
+  @villagers.filter_map(
+    villager => if villager.presence is :here(client) and @is_idle(villager, now) {
+      client
+    } else {
+      none
+    }
+  )
+}
+
+fn Village.is_idle(self, villager: Villager, now: MonotonicTime) -> Bool {
+  @game is none and now - max(villager.last_line, @last_meeting_ended) >= @time_limits.idle
 }
 
 pub fn Village.act(edit self, client: ClientId, action: Action) {
@@ -400,7 +407,10 @@ pub fn Village.needs_tick(self, now: MonotonicTime) -> Bool {
   // The timekeeper asks this of every village, where a panic would end the whole server.
   claim never panics
 
-  @is_overdue(now) or @has_untold_news or @is_abandoned(now) or not @idlers(now).is_empty()
+  @is_overdue(now)
+    or @has_untold_news
+    or @is_abandoned(now)
+    or @villagers.any(villager => @is_idle(villager, now))
 }
 
 // Does what has been waiting on the clock. The timekeeper calls this once a second at most.
