@@ -5,13 +5,14 @@ import ./debate { proposal_count }
 import ./standing { Standing }
 import ./stick { Headcount }
 
-pub data Hope { wants: Standing, points: u8 }
+pub type Points = u8 where it > 0
+pub data Hope { wants: Standing, points: Points }
 
 // One villager's hope for each proposal.
 pub type Hopes = [Hope; proposal_count]
 
 // Everyone plays for these points. No two choices of them add up to the same score.
-const stakes: [u8; proposal_count] = [7, 6, 5, 3]
+const stakes: [Points; proposal_count] = [7, 6, 5, 3]
 
 // The result that's wanted for each proposal.
 type Pattern = [Standing; proposal_count]
@@ -27,14 +28,24 @@ pub spec fn all_differ(dealt: [Hopes]) -> Bool {
   dealt.all_distinct(hopes => (hopes[0].wants, hopes[1].wants, hopes[2].wants, hopes[3].wants))
 }
 
+pub spec fn has_fair_points(hopes: Hopes) -> Bool {
+  every points in [7, 6, 5, 3] {
+    any hope in hopes { hope.points == points }
+  }
+}
+
 // The hopes at one table. Other modules can only read them through `hopes_of`, and main.stet says
 // who may call that.
 pub type Deal { by_seat: List<Hopes> }
   // No two villagers hope for the same results.
   claim all_differ(@by_seat)
 
+  // Everyone plays for 7, 6, 5 and 3 points.
+  claim every hopes in @by_seat { has_fair_points(hopes) }
+
 pub fn Deal.new(take by_seat: List<Hopes>) -> Deal {
   proved require all_differ(by_seat)
+  proved require every hopes in by_seat { has_fair_points(hopes) }
 
   Deal { by_seat }
 }
@@ -56,21 +67,37 @@ pub fn Deal.hopes_of(self, seat: Size) -> Hopes {
   @by_seat[seat]
 }
 
-// Deals all the rotations of one pattern before any of the next, so that every proposal has
-// friends, enemies and someone who would stall it.
 pub fn deal(headcount: Headcount, edit rng: Rng) -> List<Hopes> {
   claim result.size == headcount
 
-  // No two villagers hope for the same results.
+  // No two villagers hope for the same results, and all play for the same points.
   claim all_differ(result)
+  claim every hopes in result { has_fair_points(hopes) }
+
+  results = deal_results(headcount, edit rng)
+  var dealt = List<Hopes>()
+  for seat, wanted in results {
+    invariant dealt.size == seat and every hopes in dealt { has_fair_points(hopes) }
+    invariant every earlier, hopes in dealt { hopes_are_for(hopes, results[earlier]) }
+
+    dealt.push(spread_points(wanted, edit rng))
+  }
+
+  dealt
+}
+
+// Deals all the rotations of one pattern before any of the next, so that every proposal has
+// friends, enemies and someone who would stall it.
+fn deal_results(headcount: Headcount, edit rng: Rng) -> List<Pattern> {
+  claim result.size == headcount
+  claim result.all_distinct(wanted => (wanted[0], wanted[1], wanted[2], wanted[3]))
 
   first = rng.below(patterns.size)
   shift = rng.below(proposal_count)
-  var dealt = List.filled_by(headcount, n => {
-    wanted = rotate(patterns[(first + n / proposal_count) % patterns.size], n + shift)
-    spread_points(wanted, edit rng)
-  })
-
+  var dealt = List.filled_by(
+    headcount,
+    n => rotate(patterns[(first + n / proposal_count) % patterns.size], n + shift),
+  )
   rng.shuffle(edit dealt)
   dealt
 }
@@ -81,14 +108,20 @@ fn rotate(pattern: Pattern, steps: Size) -> Pattern {
   wanted
 }
 
+spec fn hopes_are_for(hopes: Hopes, wanted: Pattern) -> Bool {
+  every at, hope in hopes { hope.wants == wanted[at] }
+}
+
 // Each villager's points have an order of their own, which makes ties rarer.
 fn spread_points(wanted: Pattern, edit rng: Rng) -> Hopes {
+  claim has_fair_points(result) and hopes_are_for(result, wanted)
+
   var points = stakes
   rng.shuffle(edit points)
   hopes_for(wanted, points)
 }
 
-pub fn hopes_for(wanted: [Standing; proposal_count], points: [u8; proposal_count]) -> Hopes {
+pub fn hopes_for(wanted: [Standing; proposal_count], points: [Points; proposal_count]) -> Hopes {
   arrays.map([0, 1, 2, 3], at => Hope { wants: wanted[at], points: points[at] })
 }
 

@@ -65,12 +65,14 @@ fn State.leave_village(edit self, edit tx: Tx, client: ClientId, how: Departure)
   if @villages.at(home).is_abandoned(Clock.monotonic()) { return @forget(home) }
   if @villages.at(home).is_deserted() { @empty_meetings.push_back(home) }
   if @empty_meetings.size() > max_empty_meetings and @empty_meetings.first() is some(oldest) {
+    if not @villages.at(oldest).is_deserted() { panic("a return takes a meeting off the queue") }
     @forget(oldest)
   }
 }
 
 fn State.forget(edit self, home: Str) {
-  require @villages.at(home).is_deserted()
+  // A village is never forgotten while somebody is connected to it.
+  proved require @villages.get(home) is some(village) and village.is_deserted()
 
   @villages.remove(home)
   @empty_meetings.remove(home)
@@ -111,6 +113,10 @@ pub fn State.run(edit self, edit tx: Tx, client: ClientId, order: Command) fails
 
 // Answers a line that couldn't be read, or that `run` refused.
 pub fn State.refuse(edit self, edit tx: Tx, client: ClientId, reason: Refusal) {
+  claim if (old @clients).get(client) is some(sender) and sender.outbox.is_last {
+    identical(self, old self)
+  }
+
   if @clients.at(client).outbox.is_last { return }
   @note_line(client)
   @tell(edit tx, client, "! {reason.message}")

@@ -104,6 +104,30 @@ spec fn Village.is_a_play_after(self, before: Village, argument: Argument) -> Bo
     and identical(later.meeting.stick, earlier.meeting.stick)
 }
 
+// Whether nobody is connected, and the last to go left at this time.
+spec fn Village.is_empty_since(self, time: MonotonicTime) -> Bool {
+  every villager in @villagers { villager.presence is :away(since, _) and since <= time }
+    and any villager in @villagers { villager.presence is :away(since, _) and since == time }
+}
+
+// Whether the turn, and each absence that goes on, has lasted as long `now` as it had `then`.
+spec fn Village.has_clocks_of(
+  self,
+  now: MonotonicTime,
+  before: Village,
+  then: MonotonicTime,
+) -> Bool {
+  (if before.turn_began is some(began) and began <= then {
+    @turn_began is some(moved) and now - moved == then - began
+  })
+    and @villagers.size == before.villagers.size
+    and every seat, villager in @villagers {
+      if villager.presence is :away(moved, _) {
+        before.villagers[seat].presence is :away(since, _) and now - moved == then - since
+      }
+    }
+}
+
 pub fn Village.new(name: Str, time_limits: TimeLimits) -> Village {
   Village { name, time_limits, door: Bucket.full(door_limit, Clock.monotonic()) }
 }
@@ -114,6 +138,17 @@ pub fn Village.is_deserted(self) -> Bool {
 
 // Whether it's time to forget this village. Outside a meeting, that's as soon as it's empty.
 pub fn Village.is_abandoned(self, now: MonotonicTime) -> Bool {
+  claim if any villager in @villagers { villager.presence is :here(_) } { not result }
+
+  // An empty meeting is kept for its time from the latest departure, unless everyone quit.
+  claim every emptied: MonotonicTime {
+    if @is_empty_since(emptied) {
+      result
+        == (now - emptied >= @time_limits.keep
+          or not any villager in @villagers { villager.presence is :away(_, :cut_off) })
+    }
+  }
+
   @villagers.all(villager => villager.presence is :away(_, :quit))
     or @villagers.all(
       villager => villager.time_away(now) is some(time) and time >= @time_limits.keep
@@ -160,10 +195,27 @@ pub fn Village.rejoin(edit self, client: ClientId, key: Str, now: MonotonicTime)
 
   // Nobody loses their seat to someone who doesn't have its key.
   claim @keeps_seats_of(old self) and every seat, before in old @villagers {
-    before.key == key or @villagers[seat].presence == before.presence
+    before.key == key or match before.presence {
+      :here(_) => @villagers[seat].presence == before.presence
+      :away(_, how) => @villagers[seat].presence is :away(_, still) and still == how
+    }
   }
 
-  claim @is_same_turn_as(old self)
+  // The hopes, cards and debate are as they were left.
+  claim identical(@game, old @game)
+
+  // If anyone was connected the clocks run on, and otherwise they go on from where they stopped.
+  claim if any villager in old @villagers { villager.presence is :here(_) } {
+    @is_same_turn_as(old self) and every seat, before in old @villagers {
+      before.key == key or @villagers[seat].presence == before.presence
+    }
+  }
+
+  claim every emptied: MonotonicTime {
+    if result is not :wrong_key and (old self).is_empty_since(emptied) and emptied <= now {
+      @has_clocks_of(now, old self, emptied)
+    }
+  }
 
   seat = @villagers.find_where(villager => sha256.constant_time_eq(villager.key, key))
     else return :wrong_key
@@ -202,7 +254,7 @@ pub fn Village.leave(edit self, client: ClientId, how: Departure) {
   // Their own seat is marked as empty, so the stick doesn't wait long for them.
   claim if old @game is not none {
     any seat, before in old @villagers {
-      before.presence == :here(client) and @villagers[seat].presence is :away(_, _)
+      before.presence == :here(client) and @villagers[seat].presence is :away(_, way) and way == how
     }
   }
 
@@ -240,11 +292,25 @@ fn Village.free_empty_seats(edit self) {
 
 // Any line shows that a player is still there, even one that's blank or refused.
 pub fn Village.note_line(edit self, client: ClientId, now: MonotonicTime) {
+  claim @is_same_turn_as(old self) and @keeps_meeting_seated_as(old self)
+
   @villagers[@seat_of(client)].last_line = now
 }
 
 // Returns those who have been silent for too long to keep their seats.
 pub fn Village.idlers(self, now: MonotonicTime) -> List<ClientId> {
+  // Nobody is dropped for silence during a meeting.
+  claim if @game is not none { result.is_empty() }
+  claim if @game is none {
+    every client: ClientId {
+      result.has(client) == any villager in @villagers {
+        villager.presence == :here(client)
+          and now - villager.last_line >= @time_limits.idle
+          and now - @last_meeting_ended >= @time_limits.idle
+      }
+    }
+  }
+
   @villagers.filter_map(
     villager => if villager.presence is :here(client) and @is_idle(villager, now) {
       client
@@ -402,7 +468,7 @@ fn Village.tell_turn_limit(edit self) {
 }
 
 pub fn Village.needs_tick(self, now: MonotonicTime) -> Bool {
-  claim if @is_overdue(now) { result }
+  claim if @is_overdue(now) or @is_abandoned(now) or not @idlers(now).is_empty() { result }
 
   // The timekeeper asks this of every village, where a panic would end the whole server.
   claim never panics
@@ -430,9 +496,12 @@ pub fn Village.tick(edit self, now: MonotonicTime) {
 }
 
 fn Village.is_overdue(self, now: MonotonicTime) -> Bool {
-  // Nobody has longer than the limit, and a holder who's connected has all of it.
+  // Nobody runs out of time in an empty room. Otherwise nobody has longer than the limit, and a
+  // holder who's connected has all of it.
   claim if @game is some(game) and @turn_began is some(began) {
-    if now - began >= @time_limits.turn {
+    if every villager in @villagers { villager.presence is :away(_, _) } {
+      not result
+    } else if now - began >= @time_limits.turn {
       result
     } else {
       result
