@@ -59,7 +59,16 @@ const passes = "pass|pass P0|pass P1|pass P2|pass P3|pass P4|pass P5|pass P6|pas
 const lines: List<Text> = "{idle_lines}|{passes}".split('|').map(line => copy line)
 
 type Line = Int where 0 <= it < lines.size
-type Step = one_types(u8, Line) | all_type(Line) | drop(u8) | rejoin(u8) | dawdle | time_out
+
+type Step =
+  | one_types(u8, Line)
+  | all_type(Line)
+  | drop(u8)
+  | rejoin(u8)
+  | outage(u8)
+  | dawdle
+  | time_out
+
 type Steps = List<Step> where it.size <= 40
 
 // Someone at a keyboard, with all that they've been told on any of their connections.
@@ -106,7 +115,7 @@ fn World.seated(self) -> Size {
   @people.count(person => person.client is some(client) and @state.is_seated(client))
 }
 
-// The last one there stays, so that the meeting goes on.
+// The last one there doesn't quit, so that the meeting isn't forgotten.
 fn World.enter_or_stay(edit self, person: Size, line: Str) {
   if line != "quit" or @seated() > 1 { @enter(person, line) }
 }
@@ -128,6 +137,11 @@ fn World.take_step(edit self, step: Step) {
       older = @people[person].client.take()
       @enter(person, "rejoin Oak {key_in(@people[person].heard)}")
       if older is some(client) { @state.disconnect(edit @tx, client) }
+    }
+    :outage(first_back) => {
+      for person in 0..@people.size { @hang_up(person) }
+      @wait(3m)
+      @take_step(:rejoin(first_back))
     }
     :dawdle => @wait(31s)
     :time_out => @wait(2m)
@@ -201,6 +215,7 @@ fn tour(me: u8) -> List<Step> {
   // For two rounds, everyone tries everything but passing in each turn, and comes back after.
   for _ in 0..8 {
     for line in 0..line_of("pass") { steps.push(:all_type(line)) }
+    steps.push(:outage(me))
     for seat in [0, 1, 2, 3, me] { steps.push(:rejoin(seat)) }
     steps.push(:time_out)
   }
