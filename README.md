@@ -3,7 +3,7 @@
 A village debate game for four to eight players, served over TCP to any line-by-line client.
 
     stet build
-    tmp/main --listen 127.0.0.1:9000 --turn 90s
+    tmp/main --listen 127.0.0.1:9000 --turn 90s --keep 10m --idle 1h
 
 `--turn` is how long a player may hold the stick, and is two minutes by default. Each player connects, say with `nc 127.0.0.1 9000`, and types `join NAME`, or `join NAME VILLAGE` for a separate table. Once four are seated, any of them can type `start`. Nothing is saved or encrypted.
 
@@ -48,18 +48,26 @@ The proofs cover the calls that return. A call that panics is undone.
 - Nobody plays more than three evidence, one quarrel and one bargain.
 - No connection but the one in the holder's seat can play, pass or restart the turn's clock. An accepted play adds just the card that was named, an accepted pass begins the next turn or ends the last, and no other action changes the meeting. That the village adds no refusals of its own to those above, except for an unknown name, is only tested.
 - Once a connection has been sent away, as when its seat is taken over, its commands change nothing.
-- When a village looks at its clock, a holder whose time is up loses the stick, and no other holder does. The next turn begins with the same debate, and looking can't crash the server. Leaving, rejoining and playing don't restart that clock. That it's restarted for each turn, and looked at every second, is only tested.
+- When a village looks at its clock and somebody is connected, a holder whose time is up loses the stick, and no other holder does. The next turn begins with the same debate, and looking can't crash the server. Leaving, rejoining and playing don't restart that clock. That it's restarted for each turn, and looked at every second, is only tested.
+
+**Coming and going**
+- Nobody runs out of time while nobody is connected. A return changes no hopes, cards or arguments, and the turn and each absence go on from where they stopped at the latest departure.
+- A village says that its empty meeting may be forgotten exactly when its time is up or everyone last left by `quit`. That the server then forgets it, and otherwise only to stay within 1,000, is only tested, as is recording when each player left and whether they typed `quit`.
+- No village is forgotten while somebody is connected to it. For the limit of 1,000, that's checked each time, and not proved.
+- A village names nobody as idle during a meeting. Outside one, it names exactly those whose last line, and its own last meeting, were at least `--idle` ago. Recording those times and disconnecting those players are only tested.
 
 **Hopes and scores**
-- No two villagers hope for the same results.
-- Once they're dealt, a villager's hopes are read only to write that villager's own board, and to give the results of a meeting that's over. That board is addressed to the connection in their seat and to no other, and writing it changes nothing else. The proof stops there: it trusts src/hopes.stet to give hopes out only by `hopes_of`, it wouldn't notice code that compared a whole deal with a guess, and what becomes of the letter is only tested.
+- No two villagers hope for the same results, even for different points.
+- Everyone's four hopes are worth 7, 6, 5 and 3 points. That every order is as likely, whatever the others have, is only tested.
+- Once they're dealt, a villager's hopes, with their points, are read only to write that villager's own board, and to give the results of a meeting that's over. That board is addressed to the connection in their seat and to no other, and writing it changes nothing else. The proof stops there: it trusts src/hopes.stet to give hopes out only by `hopes_of`, it wouldn't notice code that compared a whole deal with a guess, and what becomes of the letter is only tested.
 - A seat in a meeting can be taken only with its key, and its key always gets it back while the village lasts. That keys are random and stay private is only tested.
-- A score is the sum of that villager's hopes that came true. Everyone is placed, and never below someone with fewer points. Of two who tie, the one who spoke earlier in the last round is placed higher. What each hope is worth is only tested.
+- A score is the sum of that villager's hopes that came true. Everyone is placed, and never below someone with fewer points. Of two who tie, the one who spoke earlier in the last round is placed higher.
 
 ## What's only tested
 - Reading commands, finding a connection's village, delivering letters, and all that players are shown. test/referee.py plays 40 meetings over real sockets, and compares their boards, scores and ties with a separate referee's.
-- That nothing you're told before the scores depends on anyone else's hopes, all the way from typed lines to outboxes. src/state.tests plays the same meeting with different hopes, with every command, time-outs, returns and each refusal that a meeting can give. It doesn't compare how long a reply takes.
+- That nothing you're told before the scores depends on anyone else's hopes or points, all the way from typed lines to outboxes. src/state.tests plays the same meeting with different hopes, with every command, time-outs, returns and each refusal that a meeting can give. It doesn't compare how long a reply takes.
 - That evidence or a quarrel is refused if its words begin with "unless".
+- How long meetings and seats are kept, from typed lines to outboxes. src/state.tests compares drawn departures, returns and silences with plain models, and test/empty_meetings.py leaves 1,001 meetings empty over real sockets.
 - That silent, absent and slow players can't hold up a meeting.
 - That nobody can flood the others by talking, or by leaving and coming back.
 
