@@ -28,7 +28,7 @@ None.
 - When a holder's time runs out, the stick goes at random to someone who may have it. A holder who isn't connected gets 30 seconds at most.
 - Someone who leaves during a meeting keeps their seat, their turns and their score until it ends. `rejoin` with the key from `join` gets the seat back, and closes any older connection to it, whose waiting lines are ignored. A wrong key closes the connection.
 - Nobody joins a village during its meeting, even one that nobody is connected to. Outside a meeting, a village is forgotten as soon as it's empty.
-- An empty meeting is kept from its latest departure, and an absent holder's 30 seconds stand still with the turn's clock. It's forgotten at once if every player last left by `quit`. Any other end of a connection counts as being cut off.
+- An empty meeting is kept from its latest departure, and an absent holder's 30 seconds stand still with the turn's clock. It's forgotten at once if every player last left by `quit`. Any other end of a connection counts as being cut off, and so does a reset that arrives before its `quit` has been read.
 - Outside a meeting, a seated player's silence is counted from their last line or the end of their last meeting, whichever is later. Any line counts once it has ended, even a blank, refused or overlong one.
 - Time limits are looked at once a second, so each may run up to a second over.
 - A name of a player or a village is 1 to 16 ASCII letters or digits, in any case. The default village is Greenhollow. Anyone who knows a village's name may join it.
