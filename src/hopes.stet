@@ -1,5 +1,4 @@
 // What each villager secretly wants, and what it's worth.
-import arrays
 import random { Rng }
 import ./debate { proposal_count }
 import ./standing { Standing }
@@ -122,7 +121,12 @@ fn spread_points(wanted: Pattern, edit rng: Rng) -> Hopes {
 }
 
 pub fn hopes_for(wanted: [Standing; proposal_count], points: [Points; proposal_count]) -> Hopes {
-  arrays.map([0, 1, 2, 3], at => Hope { wants: wanted[at], points: points[at] })
+  [
+    Hope { wants: wanted[0], points: points[0] },
+    Hope { wants: wanted[1], points: points[1] },
+    Hope { wants: wanted[2], points: points[2] },
+    Hope { wants: wanted[3], points: points[3] },
+  ]
 }
 
 // `standings` begins with the proposals' results.
