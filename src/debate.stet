@@ -35,14 +35,19 @@ pub fn Debate.add(edit self, argument: Argument) fails Refusal {
   claim succeeds == (old self).admits(argument.tactic, argument.target)
   claim @arguments == if succeeds { old @arguments + [argument] } else { old @arguments }
 
-  if argument.target >= @point_count() { fail Refusal.no_such_point }
+  if @refusal_for(argument) is some(reason) { fail reason }
+  @arguments.push(argument)
+}
+
+pub fn Debate.refusal_for(self, argument: Argument) -> Refusal? {
+  if argument.target >= @point_count() { return :no_such_point }
 
   // That would be a quarrel, which has a card of its own.
   if argument.tactic is :bargain(unless) and unless == argument.target {
-    fail Refusal.bargain_with_itself
+    return :bargain_with_itself
   }
 
-  @arguments.push(argument)
+  none
 }
 
 // Who objects to whom, as the rules put it for each card. The claims below are in these terms, so

@@ -95,6 +95,14 @@ fn Meeting.check_turn(self, seat: Size) {
   if seat != @stick.holder() { fail Refusal.not_your_turn }
 }
 
+// Whether `play` would accept this.
+pub fn Meeting.can_play(self, argument: Argument) -> Bool {
+  @phase is :may_play
+    and argument.speaker == @stick.holder()
+    and @debate.refusal_for(argument) is none
+    and @cards_left(argument.speaker, card_for(argument.tactic)) > 0
+}
+
 pub fn Meeting.play(edit self, argument: Argument) fails Refusal {
   // Only the holder plays, once in a turn, and from their own hand.
   claim succeeds
