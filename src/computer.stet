@@ -12,9 +12,16 @@ const tactics: List<Tactic> = [
   :bargain(3),
 ]
 
-// Returns the card that would raise the holder's score the most, if any would raise it.
-pub fn choose_card(meeting: Meeting) -> Argument? {
-  best_card(legal_plays(meeting), meeting.debate, meeting.deal.hopes_of(meeting.stick.holder()))
+// A whole turn. The stick goes to any one of `rivals`, which saves the last word for friends.
+pub data Plan { card: Argument?, rivals: List<Size> }
+
+// Plans the turn of whoever holds the stick.
+pub fn plan_turn(meeting: Meeting) -> Plan {
+  own = meeting.deal.hopes_of(meeting.stick.holder())
+  Plan {
+    card: best_card(legal_plays(meeting), meeting.debate, own),
+    rivals: least_helpful(meeting.stick.candidates(), meeting.debate, own),
+  }
 }
 
 fn legal_plays(meeting: Meeting) -> List<Argument> {
@@ -25,6 +32,7 @@ fn legal_plays(meeting: Meeting) -> List<Argument> {
     .filter(argument => meeting.can_play(argument))
 }
 
+// Returns the card that would raise the score the most, if any would raise it.
 fn best_card(plays: [Argument], debate: Debate, own: Hopes) -> Argument? {
   best = try plays.min_by(play => (-score_after(play, debate, own), precedence(play)))
   if score_after(best, debate, own) > score_now(debate, own) { best } else { none }
@@ -37,6 +45,32 @@ fn precedence(play: Argument) -> (Int, Int, Int) {
     :quarrel => (1, play.target, 0)
     :evidence => (2, play.target, 0)
   }
+}
+
+fn least_helpful(seats: [Size], debate: Debate, own: Hopes) -> List<Size> {
+  effects = effects_of_cards(debate, own)
+  lowest = seats.map(seat => help_from(seat, effects)).min()
+  seats.filter(seat => help_from(seat, effects) == lowest)
+}
+
+// What one card did to the computer's score, at the moment that it was played.
+data Effect { speaker: Size, gain: Int }
+
+fn help_from(seat: Size, effects: [Effect]) -> Int {
+  effects.sum(effect => if effect.speaker == seat { effect.gain } else { 0 })
+}
+
+// This replays the debate, so a stand-in also counts the cards from before it came.
+fn effects_of_cards(debate: Debate, own: Hopes) -> List<Effect> {
+  var replay = Debate(), effects = List<Effect>()
+  var score = score_now(replay, own)
+  for argument in debate.arguments {
+    replay.add(argument) catch _ { panic("it was accepted the first time") }
+    before = replace(edit score, score_now(replay, own))
+    effects.push(Effect { speaker: argument.speaker, gain: score - before })
+  }
+
+  effects
 }
 
 fn score_now(debate: Debate, own: Hopes) -> Int { hopes.score(own, debate.standings()) }

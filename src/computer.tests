@@ -1,4 +1,6 @@
+import random
 import ./hopes { Deal, hopes_for }
+import ./stick { Headcount }
 
 const alder = 3
 
@@ -28,21 +30,93 @@ fn by_alder(tactic: Tactic, target: Size) -> Argument {
   Argument { speaker: alder, tactic, target }
 }
 
-test "it plays the card that raises its score the most" {
-  expect choose_card(table_opened_by(alder)) == by_alder(:quarrel, 3)
+fn totals_for_alder(game: Meeting) -> List<Int> {
+  effects = effects_of_cards(game.debate, game.deal.hopes_of(alder))
+  List.filled_by(3, seat => help_from(seat, effects))
 }
 
-test "it prefers a bargain to evidence that scores the same" {
+test "it opens with the card that raises its score the most, and may pass to anyone" {
+  expect plan_turn(table_opened_by(alder))
+    == Plan { card: by_alder(:quarrel, 3), rivals: [0, 1, 2] }
+}
+
+test "it prefers a bargain to evidence that scores the same, and passes to who hurt it most" {
   game = table_after([(:evidence, 0), (:evidence, 1), (:quarrel, 3)])
-  expect choose_card(game) == by_alder(:bargain(0), 5)
+  expect totals_for_alder(game) == [-3, -6, 7]
+  expect plan_turn(game) == Plan { card: by_alder(:bargain(0), 5), rivals: [1] }
 }
 
-test "it plays nothing if no card would raise its score" {
-  expect choose_card(table_after([(:evidence, 2), none, (:quarrel, 3)])) is none
+test "it plays nothing if no card would raise its score, and passes to who helped it least" {
+  game = table_after([(:evidence, 2), none, (:quarrel, 3)])
+  expect totals_for_alder(game) == [5, 0, 7]
+  expect plan_turn(game) == Plan { card: none, rivals: [1] }
 }
 
 test "it plays no second card in a turn" {
   var game = table_opened_by(alder)
   game.play(by_alder(:evidence, 2))
-  expect choose_card(game) is none
+  expect plan_turn(game).card is none
+}
+
+fn scores_in(game: Meeting) -> List<Int> {
+  standings = game.debate.standings()
+  List.filled_by(game.stick.headcount, seat => hopes.score(game.deal.hopes_of(seat), standings))
+}
+
+// Tries every card on a copy of the meeting, in the order of preference.
+fn plain_card(game: Meeting) -> Argument? {
+  speaker = game.stick.holder()
+  var best: Argument? = none, highest = scores_in(game)[speaker]
+  kinds: List<List<Tactic>> = [
+    List.filled_by(4, unless => Tactic.bargain(unless)),
+    [:quarrel],
+    [:evidence],
+  ]
+  for kind in kinds {
+    for target in 0..game.debate.point_count() {
+      for tactic in kind {
+        var trial = copy game
+        trial.play(Argument { speaker, tactic, target }) catch _ { continue }
+        if scores_in(trial)[speaker] > highest {
+          highest = scores_in(trial)[speaker]
+          best = Argument { speaker, tactic, target }
+        }
+      }
+    }
+  }
+
+  best
+}
+
+test "at each turn of any meeting, its plan is that of a plain model" (
+  headcount: Headcount,
+  seed: u64,
+  turns: [(Tactic?, u8); 32],
+) {
+  var rng = random.new(seed)
+  var game = Meeting(Deal(hopes.deal(headcount, edit rng)), 0)
+
+  // What each speaker's cards have done to each seat's score.
+  var totals = List.filled(headcount, List.filled(headcount, 0))
+  for (whim, target) in turns[..4 * headcount] {
+    speaker = game.stick.holder()
+    open = game.stick.candidates()
+    rivals = open.filter(seat => open.all(other => totals[seat][speaker] <= totals[other][speaker]))
+    plan = plan_turn(game)
+    expect plan == Plan { card: plain_card(game), rivals }
+
+    before = scores_in(game)
+    drawn = whim.map(tactic => Argument {
+      speaker,
+      tactic,
+      target: Int(target) % game.debate.point_count(),
+    })
+
+    if (drawn else plan.card) is some(argument) {
+      game.play(argument) catch _ {}
+    }
+
+    for seat, score in scores_in(game) { totals[speaker][seat] += score - before[seat] }
+    game.pass(speaker, rng.choice(open))
+  }
 }
