@@ -18,6 +18,8 @@ pub type Command =
 
 // What a player can do once they have a seat.
 pub type Action =
+  | invite(name: Text?)
+  | dismiss(name: Text)
   | start
   | board
   | who
@@ -39,6 +41,9 @@ pub fn parse(line: [u8]) -> Command fails Refusal {
     "quit" if rest.is_empty() => :quit
     "join" => parse_join(rest) else fail Refusal.join_usage
     "rejoin" => parse_rejoin(rest) else fail Refusal.rejoin_usage
+    "invite" if rest.is_empty() => :act(:invite(none))
+    "invite" => :act(:invite(parse_name(rest) else fail Refusal.invite_usage))
+    "dismiss" => :act(:dismiss(parse_name(rest) else fail Refusal.dismiss_usage))
     "start" if rest.is_empty() => :act(:start)
     "board" => :act(:board)
     "who" => :act(:who)

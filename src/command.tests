@@ -78,3 +78,14 @@ expect parse("pass") == :act(:pass(none))
 expect parse("pass bob") == :act(:pass("Bob"))
 expect parse("pass to bob") == :act(:pass("Bob"))
 expect parse("pass bob cy") fails :pass_usage
+
+expect parse("invite ") == :act(:invite(none))
+expect parse("INVITE rOB") == :act(:invite("Rob"))
+expect parse("dismiss rob") == :act(:dismiss("Rob"))
+expect parse("dismiss") fails :dismiss_usage
+
+test "a computer's name follows the same rules as a person's" {
+  name = each("a b", "Zoë", "a:", "a".repeat(17))
+  expect parse("invite {name}") fails :invite_usage
+  expect parse("dismiss {name}") fails :dismiss_usage
+}

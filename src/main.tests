@@ -151,7 +151,8 @@ test "a meeting needs four, and nobody joins or restarts it once it has begun" w
   with_server(() => {
     expect send("Eve", "start").contains("! Take a seat first")
     for name in four[..3] { _ = send(name, "join {name}") }
-    expect send("Cy", "start") == "! A meeting needs at least four villagers.\n"
+    expect send("Cy", "start")
+      == "! A meeting needs at least four villagers. To seat a computer, type: invite\n"
     expect send("Cy", "play evidence A").starts_with("! No meeting is under way.")
 
     expect send("Di", "join di").ends_with("type: start\n")
@@ -566,5 +567,87 @@ test "a player who stops reading is dropped, and delays nobody" with scenarios {
     }
 
     expect send("Ann", "who").ends_with("In Greenhollow: Ann.\n")
+  })
+}
+
+test "computers are invited and dismissed between meetings" with scenarios {
+  with_server(() => {
+    expect send("Ann", "invite").contains("! Take a seat first")
+    _ = seat_ann()
+    expect send("Ann", "start").ends_with("type: invite\n")
+    expect send("Ann", "invite\ninvite\ninvite")
+      .ends_with("Here now: Ann, Alder (computer), Birch (computer), Cedar (computer).\n")
+    for name in ["ANN", "alder"] {
+      expect send("Ann", "invite {name}") == "! Someone in that village has that name.\n"
+    }
+
+    expect send("Ann", "dismiss Ann") == "! Only a computer can be dismissed.\n"
+    expect send("Ann", "dismiss Zed") == "! Nobody here has that name.\n"
+    expect send("Ann", "dismiss birch") == "Birch leaves.\n"
+    expect send("Ann", "invite").starts_with("Birch joins Greenhollow.")
+    expect send("Ann", "who")
+      == "In Greenhollow: Ann, Alder (computer), Cedar (computer), Birch (computer).\n"
+
+    _ = send("Ann", "start")
+    expect send("Ann", "invite\ndismiss Alder")
+      == "! Computers can't be invited or dismissed during a meeting.\n".repeat(2)
+    expect send("Ann", "who").count(" (computer)  ") == 3
+  })
+}
+
+test "a person takes the latest computer's seat, and computers alone don't keep a village"
+    with scenarios {
+  with_options("--idle 5s", () => {
+    _ = send("Ann", "join ann{"\ninvite".repeat(7)}")
+    expect send("Ann", "invite").starts_with("! That village is full.")
+    expect send("Bob", "join Ivy").ends_with("! Someone in that village has that name.\n")
+    expect send("Ann", "who").count("(computer)") == 7
+
+    _ = send("Bob", "join Bob")
+    news = receive("Ann")
+    expect news.starts_with("Ivy leaves.\nBob joins")
+      and news.ends_with("Hazel (computer), Bob.\nWhen everyone is here, type: start\n")
+
+    match each("quit", "close", "idle") {
+      "quit" => for name in ["Ann", "Bob"] { _ = send(name, "quit") }
+      "close" => for name in ["Ann", "Bob"] { close(name) }
+      else => wait(7s)
+    }
+
+    expect send("Eve", "join eve").ends_with("Here now: Eve.\n")
+  })
+}
+
+test "of eight who join and invite at once, seven take the computers' seats" with scenarios {
+  with_server(() => {
+    _ = send("Ann", "join ann{"\ninvite".repeat(7)}")
+    replies = simulate(only: [], () => tasks.map_index(8, i => send("p{i}", "join p{i}\ninvite")))
+    expect replies.count(reply => reply.contains("  rejoin Greenhollow")) == 7
+    expect send("Ann", "who").lines().last() is some(line) and line.count(", P") == 7
+  })
+}
+
+test "a bare invite skips the names that people have, and is refused if none is left"
+    with scenarios {
+  with_server(() => {
+    _ = send("Birch", "join birch")
+    expect send("Birch", "invite\n".repeat(8)).lines().map(line => line.cut(' ').0).join(" ")
+      == "Alder Cedar Elm Fern Hazel Ivy Juniper !"
+  })
+}
+
+test "inviting and dismissing over and over floods nobody, and gives no more breath"
+    with scenarios {
+  with_server(() => {
+    _ = send("Bob", "join bob\ninvite rob")
+    since = checkpoint()
+    expect come_and_go("join ann\nsay Hear me!\ndismiss rob\ninvite rob")
+      .all(reply => reply.contains("Rob leaves.\nRob joins"))
+    seconds = (checkpoint().at - since.at) / 1000
+    wait(2s)
+    news = receive("Bob").lines()
+    speeches = news.count(line => line.starts_with("Ann says"))
+    expect 10 <= speeches <= 10 + seconds and news.size - speeches <= 20
+    expect news.last() == "People keep coming and going. Here now: Bob, Rob (computer)."
   })
 }

@@ -22,9 +22,13 @@ pub table Refusal     | message: Str {
   not_seated          | "Take a seat first: join NAME [VILLAGE]"
   doors_closed        | "That village is in a meeting. Wait, or found another: join NAME VILLAGE"
   already_meeting     | "The meeting has already begun."
-  too_few             | "A meeting needs at least four villagers."
+  too_few             | "A meeting needs at least four villagers. To seat a computer, type: invite"
   no_such_villager    | "Nobody here has that name."
   rejoin_usage        | "Type the line that you were given when you joined: rejoin VILLAGE KEY"
   say_usage           | "Type: say WORDS"
   out_of_breath       | "Catch your breath before you say more."
+  invite_usage        | "Type: invite [NAME]. A name is 1 to 16 letters (a-z) or digits."
+  dismiss_usage       | "Type: dismiss NAME"
+  seats_fixed         | "Computers can't be invited or dismissed during a meeting."
+  not_a_computer      | "Only a computer can be dismissed."
 }

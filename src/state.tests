@@ -53,7 +53,7 @@ Dice is Random {
 const idle_lines = "start|board|who|say Trust me.|help|rules|play evidence 99|"
   + "play bargain C unless C|play quarrel B Never!|play evidence A|play evidence 1|"
   + "play bargain C unless D|pass nobody|join Eve Oak|join|rejoin|say|play|pass to a b|dance|\r|"
-  + "play evidence A unless B|rejoin Oak 0|quit"
+  + "play evidence A unless B|invite|invite a b|dismiss|dismiss Alder|dismiss P0|rejoin Oak 0|quit"
 
 const passes = "pass|pass P0|pass P1|pass P2|pass P3|pass P4|pass P5|pass P6|pass P7"
 const lines: List<Text> = "{idle_lines}|{passes}".split('|').map(line => copy line)
@@ -240,7 +240,7 @@ test "no refusal, time-out or return gives away another's hopes, from any seat" 
 
   // The rest are only given outside a meeting, or before a line is read.
   expect Refusal.all.filter(reason => not heard.contains(reason.message))
-    == [:too_long, :name_taken, :village_full, :no_meeting, :too_few]
+    == [:too_long, :name_taken, :village_full, :no_meeting, :too_few, :not_a_computer]
 }
 
 test "a key is told to its owner and to nobody else" (headcount: Headcount, steps: Steps) {
@@ -426,8 +426,9 @@ type Deeds = List<Deed> where it.size <= 24
 // How many seconds each of the four has been silent, as the rules count it, if they have a seat.
 data Silences { by_person: List<Int?> = List.filled(4, 0), is_meeting: Bool = false }
 
-// Whoever has lost their seat joins again, and anyone else types the line.
+// Whoever has lost their seat joins again, between meetings, and anyone else types the line.
 fn Silences.enter(edit self, edit world: World, person: Seat, line: Str) {
+  if @by_person[person] is none and @is_meeting { return }
   if @by_person[person] is none { world.people[person].heard = "" }
   reply = world.ask(person, if @by_person[person] is none { "join P{person} Oak" } else { line })
   @by_person[person] = 0
@@ -445,7 +446,7 @@ fn Silences.wait(edit self, edit world: World, seconds: Int) {
 fn Silences.check(edit self, edit world: World) {
   if world.is_over() {
     for edit person in world.people { person.heard = person.heard.replace(scores_heading, "") }
-    self = Silences {}
+    self = Silences { by_person: @by_person.map(silence => silence.map(_ => 0)) }
   }
 
   for person in 0..4 {

@@ -86,10 +86,11 @@ fn Game.hand(self, seat: Size) -> Text {
   Card.all.map(card => "{@meeting.cards_left(seat, card)} {card.name}").join(", ")
 }
 
-// Shows where the stick has been this round, and the cards that everyone has left.
-pub fn Game.roll_call(self) -> Text {
+// Shows where the stick has been this round, and the cards that everyone has left. `titles` has
+// what to call each seat.
+pub fn Game.roll_call(self, titles: [Text]) -> Text {
   var rows = List<List<Text>>()
-  for seat, name in @names {
+  for seat, title in titles {
     turn = if seat == @meeting.stick.holder() {
       "holds the stick"
     } else if @meeting.stick.heard.has(seat) {
@@ -98,7 +99,7 @@ pub fn Game.roll_call(self) -> Text {
       "is waiting"
     }
 
-    rows.push(["", name, turn, @hand(seat)])
+    rows.push(["", title, turn, @hand(seat)])
   }
 
   "{@round_heading()}\n{unicode.format_table(rows, []).trim_end()}"
@@ -134,7 +135,7 @@ pub fn Game.prompt(self) -> Text {
 }
 
 // The final decisions and scores. Only this shows one villager's hopes to another.
-pub fn Game.results(self) -> Text {
+pub fn Game.results(self, titles: [Text]) -> Text {
   proved require @meeting.phase is :over
 
   standings = @meeting.debate.standings()
@@ -145,7 +146,7 @@ pub fn Game.results(self) -> Text {
   lines.push("The scores, and what each had hoped for:")
   var rows = List<List<Text>>()
   for placing in placings {
-    var cells: List<Text> = ["", @names[placing.seat], "{placing.score}"]
+    var cells: List<Text> = ["", titles[placing.seat], "{placing.score}"]
     for proposal, hope in @meeting.deal.hopes_of(placing.seat) {
       points = if standings[proposal] == hope.wants { "+{hope.points}" } else { "({hope.points})" }
       cells.push("{label(proposal)} {hope.wants.name} {points}")

@@ -56,7 +56,7 @@ test "the results reveal everyone's hopes" {
   var game = game_of_four()
   _ = game.take_turn(:evidence, 2)
   while game.meeting.phase is not :over { game.pass_left() }
-  expect game.results() == """
+  expect game.results(game.names) == """
     == The village has decided ==
       stands      A. Bridge
       stands      B. Geese
@@ -74,13 +74,14 @@ test "the results reveal everyone's hopes" {
 test "a tie is announced as one" {
   var game = game_of_four()
   while game.meeting.phase is not :over { game.pass_left() }
-  expect game.results().contains("Ann wins the tie, by speaking earlier in the last round!")
+  expect game.results(game.names)
+    .contains("Ann wins the tie, by speaking earlier in the last round!")
 }
 
 test "the roll call shows who has been heard, and their cards" {
   var game = game_of_four()
   _ = game.take_turn(:quarrel, 2)
-  expect game.roll_call() == """
+  expect game.roll_call(game.names) == """
     == Round 1 of 4 ==
       Ann  has been heard   3 evidence, 0 quarrel, 1 bargain
       Bob  holds the stick  3 evidence, 1 quarrel, 1 bargain

@@ -21,6 +21,10 @@ const chat_limit = BucketLimit { n: 1, per: 1s, burst: 10 }
 // The same goes for news of who comes and goes. A whole table can arrive and leave within this.
 const door_limit = BucketLimit { n: 1, per: 1s, burst: 2 * max_villagers }
 
+const computer_names: List<Text> = [
+  "Alder", "Birch", "Cedar", "Elm", "Fern", "Hazel", "Ivy", "Juniper",
+]
+
 // Identifies one connection, and is never reused.
 pub type ClientId = distinct Int
 
@@ -36,15 +40,17 @@ pub data TimeLimits {
 pub type Departure = quit | cut_off
 
 // Someone who leaves during a meeting keeps their seat until it ends.
-type Presence = here(ClientId) | away(since: MonotonicTime, how: Departure)
+type Presence = here(ClientId) | away(since: MonotonicTime, how: Departure) | computer
 
 type Villager {
   name: Text,
-  key: Text,
+  key: Text?,
   presence: Presence,
   breath: Bucket,
   last_line: MonotonicTime,
 }
+  // No key opens a computer's seat, and no person's seat becomes a computer's.
+  claim (@key is none) == (@presence is :computer)
 
 pub type Village {
   name: Text,
@@ -106,8 +112,9 @@ spec fn Village.is_a_play_after(self, before: Village, argument: Argument) -> Bo
 
 // Whether nobody is connected, and the last to go left at this time.
 spec fn Village.is_empty_since(self, time: MonotonicTime) -> Bool {
-  every villager in @villagers { villager.presence is :away(since, _) and since <= time }
-    and any villager in @villagers { villager.presence is :away(since, _) and since == time }
+  every villager in @villagers {
+    villager.presence is :computer or (villager.presence is :away(since, _) and since <= time)
+  } and any villager in @villagers { villager.presence is :away(since, _) and since == time }
 }
 
 // Whether the turn, and each absence that goes on, has lasted as long `now` as it had `then`.
@@ -133,10 +140,10 @@ pub fn Village.new(name: Str, time_limits: TimeLimits) -> Village {
 }
 
 pub fn Village.is_deserted(self) -> Bool {
-  @villagers.all(villager => villager.presence is :away(_, _))
+  @villagers.all(villager => villager.presence is not :here(_))
 }
 
-// Whether it's time to forget this village. Outside a meeting, that's as soon as it's empty.
+// Whether it's time to forget this village. Outside a meeting, that's as soon as its people go.
 pub fn Village.is_abandoned(self, now: MonotonicTime) -> Bool {
   claim if any villager in @villagers { villager.presence is :here(_) } { not result }
 
@@ -149,9 +156,10 @@ pub fn Village.is_abandoned(self, now: MonotonicTime) -> Bool {
     }
   }
 
-  @villagers.all(villager => villager.presence is :away(_, :quit))
+  @villagers.all(villager => villager.presence is :away(_, :quit) | :computer)
     or @villagers.all(
-      villager => villager.time_away(now) is some(time) and time >= @time_limits.keep
+      villager => villager.presence is :computer
+        or (villager.time_away(now) is some(time) and time >= @time_limits.keep)
     )
 }
 
@@ -168,7 +176,7 @@ pub fn Village.join(edit self, client: ClientId, name: Str) {
 
   if @game is not none { fail Refusal.doors_closed }
   if @names().has(name) { fail Refusal.name_taken }
-  if @villagers.size >= max_villagers { fail Refusal.village_full }
+  displaced = @make_room()
 
   key = codec.hex(Random.bytes(16))
   now = Clock.monotonic()
@@ -179,7 +187,44 @@ pub fn Village.join(edit self, client: ClientId, name: Str) {
   seat = @villagers.size - 1
   @tell(seat, "If you're cut off in a meeting, come back with:\n  rejoin {@name} {key}")
   hint = if @villagers.size >= min_villagers { "\nWhen everyone is here, type: start" } else { "" }
-  @report_door(seat, "{name} joins {@name}. Here now: {@names().join(", ")}.{hint}")
+  if displaced is some(other) { @report_door(seat, "{other} leaves.") }
+  @report_door(seat, "{name} joins {@name}. {@here_now()}{hint}")
+}
+
+// If the village is full, this removes its most recently invited computer, and returns its name.
+fn Village.make_room(edit self) -> Text? {
+  proved require @game is none
+
+  if @villagers.size < max_villagers { return none }
+  seat = @villagers.find_last_where(villager => villager.presence is :computer)
+    else fail Refusal.village_full
+  @villagers.remove(seat).name
+}
+
+fn Village.invite(edit self, host: Size, chosen_name: Text?) {
+  if @game is not none { fail Refusal.seats_fixed }
+
+  // There's a name for each seat.
+  name = chosen_name
+    else computer_names.first_where(each => not @names().has(each))
+    else fail Refusal.village_full
+  if @names().has(name) { fail Refusal.name_taken }
+  if @villagers.size >= max_villagers { fail Refusal.village_full }
+
+  // A computer never talks, so it neither takes from `spare_breath` nor adds to it.
+  now = Clock.monotonic()
+  breath = Bucket.full(chat_limit, now)
+  @villagers.push(Villager { name, key: none, presence: :computer, breath, last_line: now })
+  @report_door(host, "{name} joins {@name}. {@here_now()}")
+}
+
+fn Village.dismiss(edit self, client: ClientId, name: Str) {
+  if @game is not none { fail Refusal.seats_fixed }
+  seat = @names().find(name) else fail Refusal.no_such_villager
+  if @villagers[seat].presence is not :computer { fail Refusal.not_a_computer }
+
+  _ = @villagers.remove(seat)
+  @report_door(@seat_of(client), "{name} leaves.")
 }
 
 pub type Return = wrong_key | resumed | took_over(from: ClientId)
@@ -196,7 +241,7 @@ pub fn Village.rejoin(edit self, client: ClientId, key: Str, now: MonotonicTime)
   // Nobody loses their seat to someone who doesn't have its key.
   claim @keeps_seats_of(old self) and every seat, before in old @villagers {
     before.key == key or match before.presence {
-      :here(_) => @villagers[seat].presence == before.presence
+      :here(_) | :computer => @villagers[seat].presence == before.presence
       :away(_, how) => @villagers[seat].presence is :away(_, still) and still == how
     }
   }
@@ -217,8 +262,9 @@ pub fn Village.rejoin(edit self, client: ClientId, key: Str, now: MonotonicTime)
     }
   }
 
-  seat = @villagers.find_where(villager => sha256.constant_time_eq(villager.key, key))
-    else return :wrong_key
+  seat = @villagers.find_where(
+    villager => villager.key is some(own) and sha256.constant_time_eq(own, key)
+  ) else return :wrong_key
   if @is_deserted() { @resume_clocks(now) }
   before = replace(edit @villagers[seat].presence, :here(client))
   if @game is not none { @show_board(seat) }
@@ -266,8 +312,8 @@ pub fn Village.leave(edit self, client: ClientId, how: Departure) {
   if @game is none { @free_empty_seats() }
 }
 
-// Tells everyone that the villager at `seat` has come or gone. Past the limit they still come and
-// go, but the others only get a summary at the next tick.
+// Tells everyone of a coming or going that the villager at `seat` caused. Past the limit it still
+// happens, but the others only get a summary at the next tick.
 fn Village.report_door(edit self, seat: Size, news: Str) {
   if @door.try_take(door_limit, Clock.monotonic()) is :allowed { return @announce(news) }
   @tell(seat, news)
@@ -275,9 +321,14 @@ fn Village.report_door(edit self, seat: Size, news: Str) {
 }
 
 fn Village.summarize_door(edit self) {
-  present = @villagers.filter(villager => villager.presence is :here(_)).map(each => each.name)
-  @announce("People keep coming and going. Here now: {present.join(", ")}.")
+  @announce("People keep coming and going. {@here_now()}")
   @has_untold_news = false
+}
+
+fn Village.here_now(self) -> Text {
+  present =
+    @villagers.filter_map(each => if each.presence is :away(_, _) { none } else { each.title() })
+  "Here now: {present.join(", ")}."
 }
 
 fn Village.free_empty_seats(edit self) {
@@ -287,7 +338,7 @@ fn Village.free_empty_seats(edit self) {
     if villager.presence is :away(_, _) { @spare_breath.push(villager.breath) }
   }
 
-  @villagers.retain(villager => villager.presence is :here(_))
+  @villagers.retain(villager => villager.presence is not :away(_, _))
 }
 
 // Any line shows that a player is still there, even one that's blank or refused.
@@ -321,7 +372,9 @@ pub fn Village.idlers(self, now: MonotonicTime) -> List<ClientId> {
 }
 
 fn Village.is_idle(self, villager: Villager, now: MonotonicTime) -> Bool {
-  @game is none and now - max(villager.last_line, @last_meeting_ended) >= @time_limits.idle
+  @game is none
+    and villager.presence is not :computer
+    and now - max(villager.last_line, @last_meeting_ended) >= @time_limits.idle
 }
 
 pub fn Village.act(edit self, client: ClientId, action: Action) {
@@ -357,13 +410,14 @@ pub fn Village.act(edit self, client: ClientId, action: Action) {
 
   seat = @seat_of(client)
   match action {
+    :invite(name) => @invite(seat, name)
+    :dismiss(name) => @dismiss(client, name)
     :start => @start(seat)
     :board => {
       if @game is none { fail Refusal.no_meeting }
       @show_board(seat)
     }
-    :who =>
-      @tell(seat, @game.map(game => game.roll_call()) else "In {@name}: {@names().join(", ")}.")
+    :who => @tell(seat, @roll_call())
     :say(words) => @say(seat, words)
     :play(tactic, target, words) => @play(Argument { speaker: seat, tactic, target }, words)
     :pass(none) => @pass(seat, none)
@@ -372,6 +426,11 @@ pub fn Village.act(edit self, client: ClientId, action: Action) {
 }
 
 fn Village.current(self) -> edit Game fails Refusal { @game else fail Refusal.no_meeting }
+
+fn Village.roll_call(self) -> Text {
+  titles = @titles()
+  @game.map(game => game.roll_call(titles)) else "In {@name}: {titles.join(", ")}."
+}
 
 // Until the scores, this is all that may look at a villager's hopes.
 fn Village.show_board(edit self, seat: Size) fails nothing {
@@ -384,7 +443,7 @@ fn Village.show_board(edit self, seat: Size) fails nothing {
     :here(client) => @mail.size == old @mail.size + 1
       and (old @mail).is_prefix_of(@mail)
       and @mail[@mail.size - 1].to == client
-    :away(_, _) => @mail == old @mail
+    :away(_, _) | :computer => @mail == old @mail
   }
 
   game = @game else panic("only a meeting has a board")
@@ -447,7 +506,7 @@ fn Village.pass(edit self, seat: Size, next: Size?) {
   @current().meeting.pass(seat, next)
   game = @current()
   if game.meeting.phase is :over {
-    ending = "{game.names[seat]} lays down the stick.\n{game.results()}"
+    ending = "{game.names[seat]} lays down the stick.\n{game.results(@titles())}"
     @game = none
     @turn_began = none
     @last_meeting_ended = Clock.monotonic()
@@ -528,6 +587,12 @@ fn Village.end_overdue_turn(edit self) {
 }
 
 fn Village.names(self) -> List<Text> { @villagers.map(villager => villager.name) }
+
+fn Village.titles(self) -> List<Text> { @villagers.map(villager => villager.title()) }
+
+fn Villager.title(self) -> Text {
+  if @presence is :computer { "{@name} (computer)" } else { @name }
+}
 
 fn Village.seat_of(self, client: ClientId) -> Size {
   @villagers.find_where(villager => villager.presence == :here(client))

@@ -75,7 +75,7 @@ test "keys, hopes, the opener and who follows a time-out are all left to chance"
     var village = village_of(["Ann", "Bob", "Cy", "Di"])
     village.act(ClientId(0), :start)
     village.tick(Clock.monotonic() + 3m)
-    keys.add(village.villagers[0].key)
+    keys.add(village.villagers[0].key else panic("a person has a key"))
     dealt = village.current().meeting.deal.hopes_of(0)
     wanted.add(dealt.map(hope => hope.wants))
     points.add(dealt.map(hope => hope.points))
