@@ -3,6 +3,7 @@ import cli
 import net
 import tasks
 import server/listener
+import ./computer
 import ./hopes { Deal }
 import ./state { Shared }
 import ./talk
@@ -10,9 +11,10 @@ import ./timekeeper
 import ./view { Game }
 import ./village { TimeLimits, Village }
 
-// Nothing looks at a villager's hopes, except to show them their own board, or to give the scores
-// of a meeting that's over. This doesn't cover `==` on a whole Deal, so keep that to claims.
-claim never uses Deal.hopes_of except [Village.show_board, Game.results]
+// Nothing looks at a villager's hopes, except to show them their own board, to plan a computer's
+// turn in their seat, or to give the scores of a meeting that's over. This doesn't cover `==` on a
+// whole Deal, so keep that to claims.
+claim never uses Deal.hopes_of except [Village.show_board, computer.plan_turn, Game.results]
 
 type TimeLimit = Duration where it >= 1s, "has to be at least 1s"
 

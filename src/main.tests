@@ -651,3 +651,57 @@ test "inviting and dismissing over and over floods nobody, and gives no more bre
     expect news.last() == "People keep coming and going. Here now: Bob, Rob (computer)."
   })
 }
+
+test "computers take their turns, and never run out of time" with scenarios {
+  with_options("--turn 1s", () => {
+    _ = send("Ann", "join ann{"\ninvite".repeat(3)}")
+    heard = scenarios
+      .write_bytes_until("Ann", "start\n", 40s, reply => reply.bytes().contains(" wins"))
+      .bytes()
+      .utf8_lossy()
+    expect heard.count(" hands the stick to ") == 15 and heard.count(" lays down the stick.") == 1
+    expect heard.count("run out of time") == 4 and heard.count("Ann has run out of time.") == 4
+    for title in ["Ann", "Alder (computer)", "Birch (computer)", "Cedar (computer)"] {
+      expect heard.count("\n  {title}  ") == 1
+    }
+
+    expect send("Ann", "start").contains("== Round 1 of 4 ==")
+  })
+}
+
+// Ann meets with three computers until she has passed to one. Returns its name, and her way back.
+fn pass_to_a_computer() -> (Text, Text) {
+  ticket = seat_ann()
+  _ = send("Ann", "{"invite\n".repeat(3)}start")
+  while not send("Ann", "board").contains("> You hold the stick.") { wait(500ms) }
+  for name in ["Alder", "Birch", "Cedar"] {
+    if send("Ann", "pass {name}").contains("Ann hands the stick") { return (name, ticket) }
+  }
+
+  panic("someone may have the stick")
+}
+
+test "no computer moves while its only person is cut off" with scenarios {
+  with_options("--keep 20s", () => {
+    (holder, ticket) = pass_to_a_computer()
+    board = send("Ann", "board")
+    close("Ann")
+    wait(10s)
+    expect board.ends_with("{holder} holds the stick.\n")
+    expect send("Ann", ticket).ends_with("{board}Ann is back.\n")
+    wait(2500ms)
+    expect receive("Ann").contains("{holder} hands the stick")
+
+    close("Ann")
+    wait(22s)
+    expect send("Eve", "join eve").ends_with("Here now: Eve.\n")
+  })
+}
+
+test "a meeting with computers is forgotten at once if its only person quits" with scenarios {
+  with_options("--keep 20s", () => {
+    _ = pass_to_a_computer()
+    _ = send("Ann", "quit")
+    expect send("Eve", "join eve").ends_with("Here now: Eve.\n")
+  })
+}

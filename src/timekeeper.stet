@@ -1,5 +1,5 @@
-// Keeps the stick moving when its holder is silent or gone, sends news that was held back, frees
-// idle seats, and forgets the meetings that nobody came back to.
+// Keeps the stick moving when its holder is a computer, silent or gone, sends news that was held
+// back, frees idle seats, and forgets the meetings that nobody came back to.
 import shared_state
 import tasks
 import ./state { Shared }

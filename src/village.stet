@@ -4,6 +4,7 @@ import random
 import rate_limit { Bucket, BucketLimit }
 import sha256
 import ./command { Action }
+import ./computer
 import ./debate { Argument }
 import ./hopes { Deal }
 import ./lore
@@ -14,6 +15,9 @@ import ./view { Game }
 
 // How long the stick waits for a holder who isn't connected.
 const absence_limit = 30s
+
+// A computer waits this long, and then for the next tick, so that people can follow its turn.
+const computer_wait = 1s
 
 // Without this, one player's chatter could overflow the others' outboxes and disconnect them.
 const chat_limit = BucketLimit { n: 1, per: 1s, burst: 10 }
@@ -432,7 +436,7 @@ fn Village.roll_call(self) -> Text {
   @game.map(game => game.roll_call(titles)) else "In {@name}: {titles.join(", ")}."
 }
 
-// Until the scores, this is all that may look at a villager's hopes.
+// Until the scores, this is all that may show a villager's hopes.
 fn Village.show_board(edit self, seat: Size) fails nothing {
   // It looks at nobody else's.
   claim before Deal.hopes_of(_, owner) { owner == seat }
@@ -533,6 +537,7 @@ pub fn Village.needs_tick(self, now: MonotonicTime) -> Bool {
   claim never panics
 
   @is_overdue(now)
+    or @is_computer_due(now)
     or @has_untold_news
     or @is_abandoned(now)
     or @villagers.any(villager => @is_idle(villager, now))
@@ -551,7 +556,28 @@ pub fn Village.tick(edit self, now: MonotonicTime) {
   }
 
   if @has_untold_news { @summarize_door() }
-  if @is_overdue(now) { @end_overdue_turn() }
+  if @is_computer_due(now) {
+    @take_computer_turn()
+  } else if @is_overdue(now) {
+    @end_overdue_turn()
+  }
+}
+
+fn Village.is_computer_due(self, now: MonotonicTime) -> Bool {
+  game = @game else return false
+  began = @turn_began else panic("the clock runs throughout a meeting")
+  @villagers[game.meeting.stick.holder()].is_played_by_computer()
+    and now - began >= computer_wait
+    and not @is_deserted()
+}
+
+fn Villager.is_played_by_computer(self) -> Bool { @presence is :computer }
+
+fn Village.take_computer_turn(edit self) {
+  holder = @current().meeting.stick.holder()
+  plan = computer.plan_turn(@current().meeting)
+  if plan.card is some(argument) { @play(argument, none) }
+  @pass(holder, plan.rivals[Random.below(plan.rivals.size)])
 }
 
 fn Village.is_overdue(self, now: MonotonicTime) -> Bool {
@@ -572,10 +598,10 @@ fn Village.is_overdue(self, now: MonotonicTime) -> Bool {
 
   game = @game else return false
   began = @turn_began else panic("the clock runs throughout a meeting")
-  if @is_deserted() { return false }
+  holder = @villagers[game.meeting.stick.holder()]
+  if @is_deserted() or holder.is_played_by_computer() { return false }
   now - began >= @time_limits.turn
-    or (@villagers[game.meeting.stick.holder()].presence is :away(since, _)
-      and now - max(began, since) >= absence_limit)
+    or (holder.presence is :away(since, _) and now - max(began, since) >= absence_limit)
 }
 
 // Passes the stick at random, for a holder whose time is up.

@@ -1,4 +1,6 @@
+import tasks
 import ./debate { Tactic }
+import ./hopes { Hopes, hopes_for }
 import ./standing { Standing }
 import ./stick { Headcount }
 
@@ -8,17 +10,16 @@ const time_limits = TimeLimits { turn: 2m, keep: 5m, idle: 30m }
 fn village_in_meeting(headcount: Headcount, seed: u64) -> Village {
   var village = Village("Oak", time_limits)
   var secret_rng = random.new(seed)
-  var public_rng = random.new(0)
   for seat in 0..headcount { village.join(ClientId(seat), "P{seat}") }
-  village.game = Game {
-    meeting: Meeting(Deal(hopes.deal(headcount, edit secret_rng)), 0),
-    names: village.names(),
-    agenda: lore.draw_agenda(edit public_rng),
-  }
-
-  village.turn_began = Clock.monotonic()
-  _ = village.take_mail()
+  village.begin(Meeting(Deal(hopes.deal(headcount, edit secret_rng)), 0))
   village
+}
+
+fn Village.begin(edit self, take chosen: Meeting) {
+  var public_rng = random.new(0)
+  @game = Game { meeting: chosen, names: @names(), agenda: lore.draw_agenda(edit public_rng) }
+  @turn_began = Clock.monotonic()
+  _ = @take_mail()
 }
 
 fn Village.results_wanted_by(self, seat: Size) -> List<Standing> {
@@ -93,4 +94,101 @@ test "the stick goes to the villager of exactly that name" {
   expect village.act(ClientId(holder), :pass("A")) fails :no_such_villager
   village.act(ClientId(holder), :pass(village.names()[chosen]))
   expect village.current().meeting.stick.holder() == chosen
+}
+
+const ann = ClientId(0)
+const bob = ClientId(1)
+const cy = ClientId(2)
+
+// The fourth seat always has the same hopes, and `shift` moves the others' around the table.
+fn known_deal(shift: Size = 0) -> Deal {
+  others: List<Hopes> = [
+    hopes_for([:stands, :fallen, :deadlocked, :stands], [5, 6, 3, 7]),
+    hopes_for([:fallen, :deadlocked, :stands, :stands], [6, 3, 7, 5]),
+    hopes_for([:deadlocked, :stands, :stands, :fallen], [3, 7, 5, 6]),
+  ]
+  var dealt = List.filled_by(3, seat => others[(seat + shift) % 3])
+  dealt.push(hopes_for([:stands, :stands, :fallen, :deadlocked], [3, 6, 5, 7]))
+  Deal(dealt)
+}
+
+fn table_with_alder(take chosen: Meeting) -> Village {
+  var village = village_of(["Ann", "Bob", "Cy"])
+  village.act(ann, :invite(none))
+  village.begin(chosen)
+  village
+}
+
+// Ann, Bob and Cy each play a card, and then the fourth seat has the stick.
+fn Village.play_three_cards(edit self) {
+  for seat, card in ["evidence A", "evidence B", "quarrel D"] {
+    :act(play) = command.parse("play {card}") else panic("that's a play")
+    @act(ClientId(seat), play)
+    @act(ClientId(seat), :pass(@names()[seat + 1]))
+  }
+
+  _ = @take_mail()
+}
+
+fn Village.news_for(edit self, client: ClientId) -> Text {
+  @take_mail().filter(letter => letter.to == client).map(letter => letter.text).join("\n")
+}
+
+// Looks at the clock once, after this long, and returns all that Ann has been told.
+fn Village.wait(edit self, time: Duration) -> Text {
+  _ = tasks.sleep(time)
+  if @needs_tick(Clock.monotonic()) { @tick(Clock.monotonic()) }
+  @news_for(ann)
+}
+
+test "a computer that opens plays its best card, and passes to each of the others as often" {
+  var counts = Map<Text, Int>()
+  for _ in 0..1200 {
+    var village = table_with_alder(Meeting(known_deal(), 3))
+    expect village.wait(1s).starts_with("Alder plays quarrel against D")
+    counts.increment(village.current().holder_name())
+  }
+
+  // Each is expected 400 times, and this allows five standard deviations.
+  expect counts.size == 3 and counts.all((_, count) => 318 <= count <= 482)
+}
+
+test "a computer waits a second, and then moves as a person would, whatever the others hope for" {
+  var village = table_with_alder(Meeting(known_deal(each(0..3)), 0))
+  village.play_three_cards()
+  expect village.wait(999ms) == ""
+  subject = village.current().agenda[0].subject
+  expect village.wait(1ms) == """
+    Alder plays bargain against 2, unless A: "I won't hear of it, unless we get {subject}."
+      Argument 4 stands. 2 falls. B stands.
+    Alder hands the stick to Bob.
+    == Round 2 of 4 ==
+    """
+}
+
+test "a computer with all its points only passes" {
+  var village = table_with_alder(Meeting(known_deal(), 0))
+  village.act(ann, :play(:evidence, 2, none))
+  village.act(ann, :pass("Bob"))
+  village.act(bob, :pass("Cy"))
+  village.act(cy, :play(:quarrel, 3, none))
+  village.act(cy, :pass(none))
+  _ = village.take_mail()
+  expect village.wait(1s) == "Alder hands the stick to Bob.\n== Round 2 of 4 =="
+}
+
+test "a computer's wait stands still while nobody is connected" {
+  var village = table_with_alder(Meeting(known_deal(), 3))
+  expect village.wait(400ms) == ""
+  for client in [ann, bob, cy] { village.leave(client, :cut_off) }
+  _ = village.wait(10s)
+  expect village.come_back(ann).ends_with("Alder holds the stick.\nAnn is back.")
+  expect village.wait(599ms) == ""
+  expect village.wait(1ms).starts_with("Alder plays")
+}
+
+fn Village.come_back(edit self, client: ClientId) -> Text {
+  key = @villagers[Int(client)].key else panic("a person has a key")
+  expect @rejoin(client, key, Clock.monotonic()) == :resumed
+  @news_for(client)
 }
