@@ -705,3 +705,19 @@ test "a meeting with computers is forgotten at once if its only person quits" wi
     expect send("Eve", "join eve").ends_with("Here now: Eve.\n")
   })
 }
+
+test "stand-ins play to the scores, which are their players', and then the seats are freed"
+    with scenarios {
+  with_options("--turn 5s", () => {
+    _ = open_meeting()
+    _ = simulate(only: [], () => tasks.map(four[1..], name => send(name, "quit")))
+    wait(60s)
+    heard = receive("Ann")
+    expect heard.count("run out of time") == 4 and heard.count("Ann has run out of time.") == 4
+    for name in four[1..] {
+      expect heard.contains("A computer stands in for {name}.") and heard.contains("\n  {name}  ")
+    }
+
+    expect send("Eve", "join eve").ends_with("Here now: Ann, Eve.\n")
+  })
+}

@@ -72,7 +72,7 @@ type Step =
 type Steps = List<Step> where it.size <= 40
 
 // Someone at a keyboard, with all that they've been told on any of their connections.
-data Person { client: ClientId? = none, heard: Text = "" }
+data Person { client: ClientId? = none, heard: Text = "", has_quit: Bool = false }
 
 // Person n is Pn, who has seat n. The last person is a stranger with no seat.
 type World { state: State = State { time_limits }, tx: Tx = Tx.for_test(), people: List<Person> }
@@ -98,6 +98,7 @@ fn World.enter(edit self, person: Size, line: Str) {
   if @is_over() { return }
   client = @people[person].client else @state.connect(edit @tx)
   @people[person].client = client
+  if line == "quit" and @state.is_seated(client) { @people[person].has_quit = true }
   @state.run(edit @tx, client, command.parse(line)) catch reason {
     @state.refuse(edit @tx, client, reason)
   }
@@ -136,6 +137,7 @@ fn World.take_step(edit self, step: Step) {
       // This is a new connection, which takes over from any older one.
       older = @people[person].client.take()
       @enter(person, "rejoin Oak {key_in(@people[person].heard)}")
+      @people[person].has_quit = false
       if older is some(client) { @state.disconnect(edit @tx, client) }
     }
     :outage(first_back) => {
@@ -148,14 +150,27 @@ fn World.take_step(edit self, step: Step) {
   }
 }
 
-// Returns all that each person was told, from the welcome to the scores.
-fn transcripts(headcount: Headcount, secret: u64, steps: [Step]) -> List<Text> {
+// Any of these who has quit comes back, and is cut off instead.
+fn World.call_off_stand_ins(edit self, seats: [Size]) {
+  for seat in seats {
+    if not @people[seat].has_quit { continue }
+    @take_step(:rejoin(u8(seat)))
+    @hang_up(seat)
+  }
+}
+
+// Returns all that each person was told, from the welcome to the scores. A stand-in's moves show
+// its player's hopes, so none gets the time to move for a seat in `hidden`.
+fn transcripts(headcount: Headcount, secret: u64, steps: [Step], hidden: [Size]) -> List<Text> {
   with Random = Dice { secret } {
     var world = World { people: List.filled(headcount + 1, Person {}) }
     for seat in 0..headcount { world.enter(seat, "join P{seat} Oak") }
     for line in ["who", "start"] { world.enter(0, line) }
-    for step in steps { world.take_step(step) }
-    for _ in 0..4 * headcount { world.wait(2m) }
+    for step in steps + List.filled(4 * headcount, Step.time_out) {
+      if step is :dawdle | :time_out { world.call_off_stand_ins(hidden) }
+      world.take_step(step)
+    }
+
     expect world.is_over()
     world.people.map(person => person.heard)
   }
@@ -185,8 +200,9 @@ fn other_secret(headcount: Headcount, me: Size) -> u64 {
 // Expects that neither `me` nor the stranger can tell the worlds apart before the scores, and that
 // everyone else can. Returns all that those two were told.
 fn compare_worlds(headcount: Headcount, me: Size, steps: [Step]) -> Text {
-  one = transcripts(headcount, 0, steps)
-  other = transcripts(headcount, other_secret(headcount, me), steps)
+  others = List.filled_by(headcount, seat => Size(seat)).filter(seat => seat != me)
+  one = transcripts(headcount, 0, steps, others)
+  other = transcripts(headcount, other_secret(headcount, me), steps, others)
   expect one[me].cut_text(scores_heading).0 == other[me].cut_text(scores_heading).0
   expect one[headcount] == other[headcount]
   for seat in 0..headcount {
@@ -198,7 +214,7 @@ fn compare_worlds(headcount: Headcount, me: Size, steps: [Step]) -> Text {
   one[me] + one[headcount]
 }
 
-test "whatever anyone does, nothing that I'm told before the scores depends on another's hopes" (
+test "before the scores, only their stand-in's moves tell me anything of another's hopes" (
   headcount: Headcount,
   me: u8,
   steps: Steps,
@@ -244,7 +260,7 @@ test "no refusal, time-out or return gives away another's hopes, from any seat" 
 }
 
 test "a key is told to its owner and to nobody else" (headcount: Headcount, steps: Steps) {
-  heard = transcripts(headcount, 0, steps)
+  heard = transcripts(headcount, 0, steps, [])
   for seat in 0..headcount {
     key = key_in(heard[seat])
     expect key.size == 32 and heard.count(text => text.contains(key)) == 1
@@ -281,10 +297,16 @@ fn World.come_back(edit self, seat: Seat) -> Text {
 }
 
 // The debate, and one villager's hopes and cards.
-fn board_in(reply: Str) -> List<Text> {
-  reply.lines()
-    .filter(line => line.starts_with("  ") or line.starts_with("Your cards"))
-    .map(line => copy line)
+data Board { debate: List<Text>, wishes: List<Text>, hand: Text }
+
+fn board_in(reply: Str) -> Board {
+  rows = reply.lines().filter(line => line.starts_with("  "))
+  hand = reply.cut_text("Your cards: ").1 else panic("a board shows the cards")
+  Board {
+    debate: rows.map(row => copy row.cut('(').0),
+    wishes: rows.filter_map(row => row.cut('(').1).map(wish => copy wish),
+    hand: hand.cut('.').0,
+  }
 }
 
 fn World.holder(edit self, asker: Seat) -> Size {
@@ -313,8 +335,9 @@ fn Clocks.leave(edit self, edit world: World, seat: Seat, by_quit: Bool) {
   @people[seat] = if by_quit { :quit } else { :cut_off }
 }
 
-// Expects the stick to move in this second exactly if its holder's time is up.
-fn Clocks.tick(edit self, edit world: World) {
+// Expects the stick to move in this second exactly if its holder has quit or their time is up. Only
+// a stand-in's turn changes the boards, and then just the debate and its own player's cards.
+fn Clocks.tick(edit self, edit world: World, edit boards: List<Board>) {
   world.wait(1s)
   if world.is_over() { return }
   witness = @people.find(:connected) else {
@@ -325,7 +348,16 @@ fn Clocks.tick(edit self, edit world: World) {
   @turn += 1
   if @people[@holder] is not :connected { @absence += 1 }
   holder = world.holder(witness)
-  expect (holder != @holder) == (@turn >= 120 or @absence >= 30)
+  expect (holder != @holder) == (@people[@holder] is :quit or @turn >= 120 or @absence >= 30)
+  if @people[@holder] is :quit {
+    latest = board_in(world.ask(witness, "board"))
+    for edit board in boards { board.debate = latest.debate }
+    roll_call = world.ask(witness, "who")
+    hand =
+      roll_call.lines()[1 + @holder].split_text("  ").last() else panic("a row ends with the cards")
+    boards[@holder].hand = hand.trim()
+  }
+
   if holder != @holder { self = Clocks { people: @people, holder } }
 }
 
@@ -336,7 +368,7 @@ test "however people come and go, a meeting is kept for its time, and nobody los
   world.enter(0, "start")
   var clocks = Clocks { holder: world.holder(0) }
   world.enter(clocks.holder, "play evidence A")
-  boards = List.filled_by(4, seat => board_in(world.ask(seat, "board")))
+  var boards = List.filled_by(4, seat => board_in(world.ask(seat, "board")))
 
   // It ends with a return and a long wait, to show what time was left.
   for move in moves + [:come_back(0), :wait(:long), :wait(:long)] {
@@ -349,7 +381,7 @@ test "however people come and go, a meeting is kept for its time, and nobody los
         clocks.emptiness = 0
         if seat == clocks.holder { clocks.absence = 0 }
       }
-      :wait(pause) => for _ in 0..pause.seconds { clocks.tick(edit world) }
+      :wait(pause) => for _ in 0..pause.seconds { clocks.tick(edit world, edit boards) }
     }
 
     if world.is_over() { return }
@@ -454,7 +486,7 @@ fn Silences.check(edit self, edit world: World) {
       @by_person[person] = none
     }
 
-    Person { client, heard } = world.people[person]
+    Person { client, heard, .. } = world.people[person]
     expect heard.ends_with("! You were silent for too long.\n") == (@by_person[person] is none)
     expect (client is none) == (@by_person[person] is none)
   }

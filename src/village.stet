@@ -43,7 +43,8 @@ pub data TimeLimits {
 
 pub type Departure = quit | cut_off
 
-// Someone who leaves during a meeting keeps their seat until it ends.
+// Someone who leaves during a meeting keeps their seat until it ends. If they quit, a computer
+// stands in for them meanwhile.
 type Presence = here(ClientId) | away(since: MonotonicTime, how: Departure) | computer
 
 type Villager {
@@ -62,6 +63,7 @@ pub type Village {
   villagers: List<Villager> = [],  // by seat
   game: Game? = none,
   turn_began: MonotonicTime? = none,
+  first_quit: MonotonicTime? = none,  // by the holder, in this turn
   last_meeting_ended: MonotonicTime = MonotonicTime.distant_past(),
   spare_breath: List<Bucket> = [],  // from the seats that were given up
   door: Bucket,
@@ -288,6 +290,7 @@ fn Village.resume_clocks(edit self, now: MonotonicTime) {
   pause =
     @villagers.filter_map(villager => villager.time_away(now)).min() else panic("someone left last")
   @turn_began = @turn_began.map(began => began + pause)
+  @first_quit = @first_quit.map(time => time + pause)
   for edit villager in @villagers {
     if villager.presence is :away(since, how) { villager.presence = :away(since + pause, how) }
   }
@@ -311,10 +314,21 @@ pub fn Village.leave(edit self, client: ClientId, how: Departure) {
   claim @is_same_turn_as(old self)
 
   seat = @seat_of(client)
-  @villagers[seat].presence = :away(Clock.monotonic(), how)
-  @report_door(seat, "{@villagers[seat].name} leaves.")
+  now = Clock.monotonic()
+  @villagers[seat].presence = :away(now, how)
+  var news = "{@villagers[seat].name} leaves."
+  if how is :quit and @game is some(game) {
+    news.add(" {stand_in_news(@villagers[seat].name)}")
+
+    // If each quit began the wait again, a holder could keep the stick by coming and going.
+    if seat == game.meeting.stick.holder() and @first_quit is none { @first_quit = now }
+  }
+
+  @report_door(seat, news)
   if @game is none { @free_empty_seats() }
 }
+
+fn stand_in_news(names: Str) -> Text { "A computer stands in for {names}." }
 
 // Tells everyone of a coming or going that the villager at `seat` caused. Past the limit it still
 // happens, but the others only get a summary at the next tick.
@@ -325,6 +339,8 @@ fn Village.report_door(edit self, seat: Size, news: Str) {
 }
 
 fn Village.summarize_door(edit self) {
+  quitters = @villagers.filter(villager => villager.has_stand_in()).map(each => each.name)
+  if not quitters.is_empty() { @announce(stand_in_news(quitters.join(", "))) }
   @announce("People keep coming and going. {@here_now()}")
   @has_untold_news = false
 }
@@ -432,8 +448,12 @@ pub fn Village.act(edit self, client: ClientId, action: Action) {
 fn Village.current(self) -> edit Game fails Refusal { @game else fail Refusal.no_meeting }
 
 fn Village.roll_call(self) -> Text {
-  titles = @titles()
-  @game.map(game => game.roll_call(titles)) else "In {@name}: {titles.join(", ")}."
+  game = @game else return "In {@name}: {@titles().join(", ")}."
+  game.roll_call(@villagers.map(each => if each.has_stand_in() {
+    "{each.name} (stand-in)"
+  } else {
+    each.title()
+  }))
 }
 
 // Until the scores, this is all that may show a villager's hopes.
@@ -508,6 +528,7 @@ fn Village.pass(edit self, seat: Size, next: Size?) {
   }
 
   @current().meeting.pass(seat, next)
+  @first_quit = none
   game = @current()
   if game.meeting.phase is :over {
     ending = "{game.names[seat]} lays down the stick.\n{game.results(@titles())}"
@@ -567,11 +588,13 @@ fn Village.is_computer_due(self, now: MonotonicTime) -> Bool {
   game = @game else return false
   began = @turn_began else panic("the clock runs throughout a meeting")
   @villagers[game.meeting.stick.holder()].is_played_by_computer()
-    and now - began >= computer_wait
+    and now - (@first_quit else began) >= computer_wait
     and not @is_deserted()
 }
 
-fn Villager.is_played_by_computer(self) -> Bool { @presence is :computer }
+fn Villager.is_played_by_computer(self) -> Bool { @presence is :computer or @has_stand_in() }
+
+fn Villager.has_stand_in(self) -> Bool { @presence is :away(_, :quit) }
 
 fn Village.take_computer_turn(edit self) {
   holder = @current().meeting.stick.holder()

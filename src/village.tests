@@ -192,3 +192,94 @@ fn Village.come_back(edit self, client: ClientId) -> Text {
   expect @rejoin(client, key, Clock.monotonic()) == :resumed
   @news_for(client)
 }
+
+const di = ClientId(3)
+
+// Di has just been given the stick, with Alder's hopes and place.
+fn table_with_di() -> Village {
+  var village = village_of(["Ann", "Bob", "Cy", "Di"])
+  village.begin(Meeting(known_deal(), 0))
+  village.play_three_cards()
+  village
+}
+
+test "a computer stands in for a player who quits, until their key takes the seat back" {
+  var village = table_with_di()
+  expect village.wait(10s) == ""
+  village.leave(di, :quit)
+  expect village.wait(999ms) == "Di leaves. A computer stands in for Di."
+  news = village.wait(1ms)
+  expect news.starts_with("Di plays bargain against 2, unless A")
+  expect news.contains("Di hands the stick to Bob.")
+  expect village.roll_call().contains("Di (stand-in)")
+
+  expect village.come_back(di).contains("Your cards: 3 evidence, 1 quarrel, 0 bargain.")
+  expect not village.roll_call().contains("stand-in")
+  village.act(bob, :pass("Di"))
+  expect village.wait(119s) == "Bob hands the stick to Di."
+
+  // This is another turn, so it has a wait of its own, even though that goes past its time.
+  expect village.wait(500ms) == ""
+  village.leave(di, :quit)
+  expect village.wait(999ms) == "Di leaves. A computer stands in for Di."
+  expect village.wait(1ms).starts_with("Di plays")
+}
+
+test "a stand-in only passes if its player had played" {
+  var village = table_with_di()
+  village.act(di, :play(:evidence, 2, none))
+  village.leave(di, :quit)
+  _ = village.take_mail()
+  expect village.wait(1s) == "Di hands the stick to Bob.\n== Round 2 of 4 =="
+}
+
+test "a player who's cut off gets no stand-in, even if they had quit and come back" {
+  var village = table_with_di()
+  if each(false, true) {
+    village.leave(di, :quit)
+    _ = village.come_back(di)
+  }
+
+  village.leave(di, :cut_off)
+  expect village.wait(29s) == "Di leaves."
+  expect not village.roll_call().contains("stand-in")
+  expect village.wait(1s).starts_with("Di has run out of time.")
+  expect village.come_back(di).contains("Your cards: 3 evidence, 1 quarrel, 1 bargain.")
+}
+
+test "quitting and coming back restarts neither the stand-in's wait nor the turn's clock" {
+  var village = table_with_di()
+  village.leave(di, :quit)
+  _ = village.wait(500ms)
+  _ = village.come_back(di)
+  expect village.wait(119s) == ""
+  if each(false, true) {
+    village.leave(di, :quit)
+    expect village.wait(0s).contains("Di plays bargain")
+  } else {
+    expect village.wait(500ms).starts_with("Di has run out of time.")
+  }
+}
+
+test "a stand-in's wait stands still while nobody is connected" {
+  var village = table_with_di()
+  village.leave(di, :quit)
+  _ = village.wait(400ms)
+  for client in [ann, bob, cy] { village.leave(client, :cut_off) }
+  _ = village.wait(10s)
+  _ = village.come_back(ann)
+  expect village.wait(599ms) == ""
+  expect village.wait(1ms).starts_with("Di plays")
+}
+
+test "the others hear of a stand-in even when comings and goings are held back" {
+  var village = table_with_di()
+  for _ in 0..20 {
+    village.leave(bob, :cut_off)
+    _ = village.come_back(bob)
+  }
+
+  village.leave(cy, :quit)
+  expect village.wait(0s)
+    == "A computer stands in for Cy.\nPeople keep coming and going. Here now: Ann, Bob, Di."
+}
