@@ -2,17 +2,21 @@
 
 pub const welcome = """
   Welcome to Who Holds the Stick.
+  One person can play, by inviting computer villagers.
   Take a seat with `join NAME`, or type `rules` or `help`.
   """
 
 pub const commands = """
   join NAME [VILLAGE]      take a seat, in Greenhollow or a village that you name
-  rejoin VILLAGE KEY       return to your seat after being cut off
+  rejoin VILLAGE KEY       return to your seat after quitting or being cut off
+  invite [NAME]            seat a computer villager, between meetings
+  dismiss NAME             send a computer away, between meetings
   start                    open the meeting, once four to eight are seated
   board                    see the debate, your hopes and your cards
   who                      see who has been heard, and what cards they hold
   say WORDS                plead, promise or lie, at any time
-  rules, help, quit
+  quit                     leave, and in a meeting have a computer stand in for you
+  rules, help
   While you hold the stick:
   play evidence A          object to a proposal (A-D) or an argument (1, 2, ...)
   play quarrel 2           object to something that objects right back
@@ -44,4 +48,10 @@ pub const rules = """
   Each hope that has come true at the end scores its points, and the most points
   win. A tie goes to whoever spoke earlier in the last round. So work out who your
   friends are, and save the last word for them.
+
+  A meeting needs four villagers, so `invite` computers if you're short. A computer
+  knows only its own hopes. It plays the card that helps it most right now, if any
+  does, and passes to whoever's cards have helped it least. If you `quit` a meeting,
+  one stands in with your hopes and cards until you `rejoin`. If you're only cut
+  off, nobody spends your cards.
   """

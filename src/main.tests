@@ -500,6 +500,16 @@ test "anyone can read the help and the rules" with scenarios {
   })
 }
 
+test "a newcomer is told about computers" with scenarios {
+  with_server(() => {
+    expect receive("visitor").contains("One person can play")
+    help = send("visitor", "help")
+    expect ["invite [NAME]", "dismiss NAME", "stand in"].all(part => help.contains(part))
+    rules = send("visitor", "rules")
+    expect rules.contains("`invite` computers") and rules.contains("stands in")
+  })
+}
+
 test "talk stays in its village, and a flood of it is held back" with scenarios {
   with_server(() => {
     _ = send("Cy", "join cy oak")
