@@ -1,6 +1,6 @@
 // How a computer chooses its moves, for a seat of its own or as a stand-in.
 import ./debate { Argument, Debate, Tactic }
-import ./hopes { Hopes }
+import ./hopes { Deal, Hopes }
 import ./meeting { Meeting }
 
 const tactics: List<Tactic> = [
@@ -17,6 +17,28 @@ pub data Plan { card: Argument?, rivals: List<Size> }
 
 // Plans the turn of whoever holds the stick.
 pub fn plan_turn(meeting: Meeting) -> Plan {
+  // It looks at nobody else's hopes.
+  claim before Deal.hopes_of(_, owner) { owner == meeting.stick.holder() }
+
+  // It keeps the rules of the cards and the stick, and always has someone to pass to.
+  claim if result.card is some(card) { meeting.allows(card) }
+  claim result.rivals.size >= 1 and every seat in result.rivals { meeting.stick.is_open_to(seat) }
+
+  // It spends a card only to raise its score, and no legal card would raise it more.
+  spec dealt = meeting.deal.hopes_of(meeting.stick.holder())
+  claim if result.card is some(card) {
+    score_after(card, meeting.debate, dealt) > score_now(meeting.debate, dealt)
+  }
+
+  claim every other: Argument {
+    if meeting.allows(other) {
+      score_after(other, meeting.debate, dealt) <= match result.card {
+        some(card) => score_after(card, meeting.debate, dealt)
+        none => score_now(meeting.debate, dealt)
+      }
+    }
+  }
+
   own = meeting.deal.hopes_of(meeting.stick.holder())
   Plan {
     card: best_card(legal_plays(meeting), meeting.debate, own),
@@ -25,11 +47,29 @@ pub fn plan_turn(meeting: Meeting) -> Plan {
 }
 
 fn legal_plays(meeting: Meeting) -> List<Argument> {
-  speaker = meeting.stick.holder()
-  List
-    .filled_by(meeting.debate.point_count(), point => Size(point))
-    .flat_map(target => tactics.map(tactic => Argument { speaker, tactic, target }))
-    .filter(argument => meeting.can_play(argument))
+  claim every argument: Argument { result.has(argument) == meeting.allows(argument) }
+
+  prove every tactic: Tactic { tactics.has(tactic) }
+  var plays = List<Argument>()
+  for target in 0..meeting.debate.point_count() {
+    invariant every argument: Argument {
+      plays.has(argument) == (meeting.allows(argument) and argument.target < target)
+    }
+
+    for at, tactic in tactics {
+      invariant every argument: Argument {
+        plays.has(argument)
+          == (meeting.allows(argument)
+            and (argument.target < target
+              or (argument.target == target and tactics[..at].has(argument.tactic))))
+      }
+
+      play = Argument { speaker: meeting.stick.holder(), tactic, target }
+      if meeting.can_play(play) { plays.push(play) }
+    }
+  }
+
+  plays
 }
 
 // Returns the card that would raise the score the most, if any would raise it.
@@ -76,6 +116,12 @@ fn effects_of_cards(debate: Debate, own: Hopes) -> List<Effect> {
 fn score_now(debate: Debate, own: Hopes) -> Int { hopes.score(own, debate.standings()) }
 
 fn score_after(play: Argument, debate: Debate, own: Hopes) -> Int {
+  claim every later: Debate {
+    if later.arguments == debate.arguments + [play] {
+      result == hopes.score(own, later.standings())
+    }
+  }
+
   var trial = copy debate
   trial.add(play) catch _ { panic("only legal cards are weighed") }
   score_now(trial, own)

@@ -16,6 +16,9 @@ import ./village { TimeLimits, Village }
 // whole Deal, so keep that to claims.
 claim never uses Deal.hopes_of except [Village.show_board, computer.plan_turn, Game.results]
 
+// A plan shows its seat's hopes, so it's made only for a turn that a computer is to take.
+claim never uses computer.plan_turn except [Village.take_computer_turn]
+
 type TimeLimit = Duration where it >= 1s, "has to be at least 1s"
 
 // Serves Who Holds the Stick, a village debate game.

@@ -95,8 +95,17 @@ fn Meeting.check_turn(self, seat: Size) {
   if seat != @stick.holder() { fail Refusal.not_your_turn }
 }
 
-// Whether `play` would accept this.
+// Only the holder plays, once in a turn, and from their own hand.
+pub spec fn Meeting.allows(self, argument: Argument) -> Bool {
+  @is_turn_of(argument.speaker)
+    and @phase is :may_play
+    and @holds_card_for(argument)
+    and @debate.admits(argument.tactic, argument.target)
+}
+
 pub fn Meeting.can_play(self, argument: Argument) -> Bool {
+  claim result == @allows(argument)
+
   @phase is :may_play
     and argument.speaker == @stick.holder()
     and @debate.refusal_for(argument) is none
@@ -104,12 +113,7 @@ pub fn Meeting.can_play(self, argument: Argument) -> Bool {
 }
 
 pub fn Meeting.play(edit self, argument: Argument) fails Refusal {
-  // Only the holder plays, once in a turn, and from their own hand.
-  claim succeeds
-    == ((old self).is_turn_of(argument.speaker)
-      and old @phase is :may_play
-      and (old self).holds_card_for(argument)
-      and (old @debate).admits(argument.tactic, argument.target))
+  claim succeeds == (old self).allows(argument)
   claim if succeeds {
     @debate.arguments == old @debate.arguments + [argument] and @phase is :has_played
   }

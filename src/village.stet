@@ -85,6 +85,13 @@ spec fn Village.keeps_seats_of(self, before: Village) -> Bool {
   }
 }
 
+// Whether every person who had a seat still has one.
+spec fn Village.keeps_people_of(self, before: Village) -> Bool {
+  every villager in before.villagers {
+    villager.presence is :computer or any kept in @villagers { identical(kept, villager) }
+  }
+}
+
 // Whether everyone is where they were, unless a meeting has ended or hadn't begun.
 spec fn Village.keeps_meeting_seated_as(self, before: Village) -> Bool {
   @game is none
@@ -96,7 +103,9 @@ spec fn Village.keeps_meeting_seated_as(self, before: Village) -> Bool {
 
 // Whether the meeting, and the time that its holder has left, are as they were.
 spec fn Village.is_same_turn_as(self, before: Village) -> Bool {
-  identical(@game, before.game) and @turn_began == before.turn_began
+  identical(@game, before.game)
+    and @turn_began == before.turn_began
+    and @first_quit == before.first_quit
 }
 
 // Whether the next turn has begun, with the same debate, or else the last one has ended.
@@ -106,6 +115,26 @@ spec fn Village.is_a_turn_after(self, before: Village) -> Bool {
       and identical(later.meeting.debate, earlier.meeting.debate)
     none => earlier.meeting.is_last_turn()
   }
+}
+
+// Whether the next turn has begun as this plan has it, or else the last one has ended.
+spec fn Village.follows_plan(self, before: Village, plan: computer.Plan) -> Bool {
+  before.game is some(earlier) and match @game {
+    some(later) => later.meeting.turn_number() == earlier.meeting.turn_number() + 1
+      and plan.rivals.has(later.meeting.stick.holder())
+      and later.meeting.debate.arguments == match plan.card {
+        some(card) => earlier.meeting.debate.arguments + [card]
+        none => earlier.meeting.debate.arguments
+      }
+    none => earlier.meeting.is_last_turn()
+  }
+}
+
+// Whether a computer may move: it has the holder's seat or they quit, and somebody is connected.
+spec fn Village.is_computers_turn(self) -> Bool {
+  @game is some(game)
+    and @villagers.get(game.meeting.stick.holder())?.presence is some(:computer | :away(_, :quit))
+    and any villager in @villagers { villager.presence is :here(_) }
 }
 
 // Whether the debate has gained just this argument, and the stick is where it was.
@@ -123,7 +152,8 @@ spec fn Village.is_empty_since(self, time: MonotonicTime) -> Bool {
   } and any villager in @villagers { villager.presence is :away(since, _) and since == time }
 }
 
-// Whether the turn, and each absence that goes on, has lasted as long `now` as it had `then`.
+// Whether the turn, a stand-in's wait and each absence that goes on have lasted as long `now` as
+// they had `then`.
 spec fn Village.has_clocks_of(
   self,
   now: MonotonicTime,
@@ -133,6 +163,9 @@ spec fn Village.has_clocks_of(
   (if before.turn_began is some(began) and began <= then {
     @turn_began is some(moved) and now - moved == then - began
   })
+    and (if before.first_quit is some(quit) and quit <= then {
+      @first_quit is some(moved) and now - moved == then - quit
+    })
     and @villagers.size == before.villagers.size
     and every seat, villager in @villagers {
       if villager.presence is :away(moved, _) {
@@ -152,6 +185,9 @@ pub fn Village.is_deserted(self) -> Bool {
 // Whether it's time to forget this village. Outside a meeting, that's as soon as its people go.
 pub fn Village.is_abandoned(self, now: MonotonicTime) -> Bool {
   claim if any villager in @villagers { villager.presence is :here(_) } { not result }
+
+  // Computers don't keep a village alive.
+  claim if every villager in @villagers { villager.presence is :computer } { result }
 
   // An empty meeting is kept for its time from the latest departure, unless everyone quit.
   claim every emptied: MonotonicTime {
@@ -178,7 +214,19 @@ pub fn Village.take_mail(edit self) -> List<Letter> { replace(edit @mail, []) }
 
 pub fn Village.join(edit self, client: ClientId, name: Str) {
   // Nobody joins a meeting, or takes a seat in it by giving its owner's name.
-  claim if old @game is not none { fails and identical(self, old self) }
+  claim if old @game is not none { fails }
+
+  // Between meetings, only a name that's taken or a table full of people keeps a person out.
+  claim if old @game is none {
+    fails
+      == (any villager in old @villagers { villager.name == name }
+        or (old @villagers.size >= 8
+          and every villager in old @villagers { villager.presence is not :computer }))
+  }
+
+  // A refused join displaces nobody, and no join displaces a person.
+  claim if fails { identical(self, old self) }
+  claim @keeps_people_of(old self)
 
   if @game is not none { fail Refusal.doors_closed }
   if @names().has(name) { fail Refusal.name_taken }
@@ -225,6 +273,8 @@ fn Village.invite(edit self, host: Size, chosen_name: Text?) {
 }
 
 fn Village.dismiss(edit self, client: ClientId, name: Str) {
+  claim @keeps_people_of(old self)
+
   if @game is not none { fail Refusal.seats_fixed }
   seat = @names().find(name) else fail Refusal.no_such_villager
   if @villagers[seat].presence is not :computer { fail Refusal.not_a_computer }
@@ -311,7 +361,9 @@ pub fn Village.leave(edit self, client: ClientId, how: Departure) {
     }
   }
 
-  claim @is_same_turn_as(old self)
+  // No clock is restarted, not even a stand-in's.
+  claim identical(@game, old @game) and @turn_began == old @turn_began
+  claim if old @first_quit is not none { @first_quit == old @first_quit }
 
   seat = @seat_of(client)
   now = Clock.monotonic()
@@ -448,7 +500,7 @@ pub fn Village.act(edit self, client: ClientId, action: Action) {
 fn Village.current(self) -> edit Game fails Refusal { @game else fail Refusal.no_meeting }
 
 fn Village.roll_call(self) -> Text {
-  game = @game else return "In {@name}: {@titles().join(", ")}."
+  game = @game else return "In {@name}: {titles(@villagers).join(", ")}."
   game.roll_call(@villagers.map(each => if each.has_stand_in() {
     "{each.name} (stand-in)"
   } else {
@@ -531,7 +583,7 @@ fn Village.pass(edit self, seat: Size, next: Size?) {
   @first_quit = none
   game = @current()
   if game.meeting.phase is :over {
-    ending = "{game.names[seat]} lays down the stick.\n{game.results(@titles())}"
+    ending = "{game.names[seat]} lays down the stick.\n{game.results(titles(@villagers))}"
     @game = none
     @turn_began = none
     @last_meeting_ended = Clock.monotonic()
@@ -552,7 +604,12 @@ fn Village.tell_turn_limit(edit self) {
 }
 
 pub fn Village.needs_tick(self, now: MonotonicTime) -> Bool {
-  claim if @is_overdue(now) or @is_abandoned(now) or not @idlers(now).is_empty() { result }
+  claim if @is_overdue(now)
+      or @is_computer_due(now)
+      or @is_abandoned(now)
+      or not @idlers(now).is_empty() {
+    result
+  }
 
   // The timekeeper asks this of every village, where a panic would end the whole server.
   claim never panics
@@ -568,10 +625,13 @@ pub fn Village.needs_tick(self, now: MonotonicTime) -> Bool {
 pub fn Village.tick(edit self, now: MonotonicTime) {
   claim @keeps_meeting_seated_as(old self)
 
-  // A holder whose time is up always loses the stick, and no other holder does.
+  // A holder whose time is up always loses the stick, a computer that has waited always takes its
+  // turn, and nothing else changes the meeting.
   claim succeeds
   claim if (old self).is_overdue(now) {
     @is_a_turn_after(old self)
+  } else if (old self).is_computer_due(now) {
+    old @game is some(game) and @follows_plan(old self, computer.plan_turn(game.meeting))
   } else {
     @is_same_turn_as(old self)
   }
@@ -585,6 +645,11 @@ pub fn Village.tick(edit self, now: MonotonicTime) {
 }
 
 fn Village.is_computer_due(self, now: MonotonicTime) -> Bool {
+  claim result
+    == (@is_computers_turn()
+      and (@first_quit else @turn_began) is some(since)
+      and now - since >= 1s)
+
   game = @game else return false
   began = @turn_began else panic("the clock runs throughout a meeting")
   @villagers[game.meeting.stick.holder()].is_played_by_computer()
@@ -597,6 +662,11 @@ fn Villager.is_played_by_computer(self) -> Bool { @presence is :computer or @has
 fn Villager.has_stand_in(self) -> Bool { @presence is :away(_, :quit) }
 
 fn Village.take_computer_turn(edit self) {
+  // A computer never moves for someone who's here or was cut off, or in an empty room.
+  proved require @is_computers_turn()
+  claim succeeds and @keeps_meeting_seated_as(old self)
+  claim old @game is some(game) and @follows_plan(old self, computer.plan_turn(game.meeting))
+
   holder = @current().meeting.stick.holder()
   plan = computer.plan_turn(@current().meeting)
   if plan.card is some(argument) { @play(argument, none) }
@@ -604,10 +674,10 @@ fn Village.take_computer_turn(edit self) {
 }
 
 fn Village.is_overdue(self, now: MonotonicTime) -> Bool {
-  // Nobody runs out of time in an empty room. Otherwise nobody has longer than the limit, and a
-  // holder who's connected has all of it.
+  // Nobody runs out of time in an empty room, and a computer never does. Otherwise nobody has
+  // longer than the limit, and a holder who's connected has all of it.
   claim if @game is some(game) and @turn_began is some(began) {
-    if every villager in @villagers { villager.presence is :away(_, _) } {
+    if @is_computers_turn() or every villager in @villagers { villager.presence is not :here(_) } {
       not result
     } else if now - began >= @time_limits.turn {
       result
@@ -637,7 +707,7 @@ fn Village.end_overdue_turn(edit self) {
 
 fn Village.names(self) -> List<Text> { @villagers.map(villager => villager.name) }
 
-fn Village.titles(self) -> List<Text> { @villagers.map(villager => villager.title()) }
+fn titles(villagers: [Villager]) -> List<Text> { villagers.map(villager => villager.title()) }
 
 fn Villager.title(self) -> Text {
   if @presence is :computer { "{@name} (computer)" } else { @name }
