@@ -49,13 +49,8 @@ pub fn plan_turn(meeting: Meeting) -> Plan {
 fn legal_plays(meeting: Meeting) -> List<Argument> {
   claim every argument: Argument { result.has(argument) == meeting.allows(argument) }
 
-  prove every tactic: Tactic { tactics.has(tactic) }
   var plays = List<Argument>()
   for target in 0..meeting.debate.point_count() {
-    invariant every argument: Argument {
-      plays.has(argument) == (meeting.allows(argument) and argument.target < target)
-    }
-
     for at, tactic in tactics {
       invariant every argument: Argument {
         plays.has(argument)
