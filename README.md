@@ -1,6 +1,6 @@
 # Who Holds the Stick
 
-A village debate game for four to eight players, served over TCP to any line-by-line client.
+A village debate game for four to eight villagers, served over TCP to any line-by-line client. Computers can fill the seats, so one person can play.
 
     stet build
     tmp/main --listen 127.0.0.1:9000 --turn 90s --keep 10m --idle 1h
@@ -34,6 +34,15 @@ You may add your own words after a play. Only a bargain has a condition, so evid
 
 The most points win, and a tie goes to whoever spoke earlier in the last round. Use `say` to plead or lie, `board` and `who` to look around, and `rules` and `help` for the rest.
 
+## Computer villagers
+Between meetings, any seated player can type `invite` or `invite NAME` to seat a computer, and `dismiss NAME` to remove one. So to play alone, type `join NAME`, `invite` three times, and `start`. A person who joins a full village displaces its most recently invited computer. Computers stay between meetings, but they never count as connected, and never move while nobody is.
+
+A computer takes its whole turn one to three seconds after it gets the stick, and never runs out of time. It knows only its own hopes.
+- It plays the card that would give it the highest score if the meeting ended then, and no card if none would raise its score. Among equals it prefers a bargain, then a quarrel, then evidence; then the earliest target; then the earliest condition.
+- It adds up what each villager's cards did to its score as they were played, and passes to whoever has the lowest total, at random among equals.
+
+If you type `quit` in a meeting, a computer stands in with your name, hopes and remaining cards, and the score is yours. Its moves hint at your hopes, as your own would. Your `rejoin` line takes the seat back, with the cards that are left. If you're cut off or silent, you get no stand-in and your cards aren't spent.
+
 ## What's proved
 The proofs cover the calls that return. A call that panics is undone.
 
@@ -48,30 +57,39 @@ The proofs cover the calls that return. A call that panics is undone.
 - Nobody plays more than three evidence, one quarrel and one bargain.
 - No connection but the one in the holder's seat can play, pass or restart the turn's clock. An accepted play adds just the card that was named, an accepted pass begins the next turn or ends the last, and no other action changes the meeting. That the village adds no refusals of its own to those above, except for an unknown name, is only tested.
 - Once a connection has been sent away, as when its seat is taken over, its commands change nothing.
-- When a village looks at its clock and somebody is connected, a holder whose time is up loses the stick, and no other holder does. The next turn begins with the same debate, and looking can't crash the server. Leaving, rejoining and playing don't restart that clock. That it's restarted for each turn, and looked at every second, is only tested.
+- When a village looks at its clock and somebody is connected, a holder whose time is up loses the stick, and the next turn begins with the same debate. Apart from a computer's turn, looking changes nothing else in the meeting, and it can't crash the server. Leaving, rejoining and playing don't restart that clock. That it's restarted for each turn, and looked at every second, is only tested.
 
 **Coming and going**
-- Nobody runs out of time while nobody is connected. A return changes no hopes, cards or arguments, and the turn and each absence go on from where they stopped at the latest departure.
-- A village says that its empty meeting may be forgotten exactly when its time is up or everyone last left by `quit`. That the server then forgets it, and otherwise only to stay within 1,000, is only tested, as is recording when each player left and whether they typed `quit`.
+- Nobody runs out of time while nobody is connected. A return changes no hopes, cards or arguments, and the turn, a stand-in's wait and each absence go on from where they stopped at the latest departure.
+- A village says that its empty meeting may be forgotten exactly when its time is up or every person last left by `quit`. That the server then forgets it, and otherwise only to stay within 1,000, is only tested, as is recording when each player left and whether they typed `quit`.
 - No village is forgotten while somebody is connected to it. For the limit of 1,000, that's checked each time, and not proved.
-- A village names nobody as idle during a meeting. Outside one, it names exactly those whose last line, and its own last meeting, were at least `--idle` ago. Recording those times and disconnecting those players are only tested.
+- A village names nobody as idle during a meeting. Outside one, it names exactly the people whose last line, and its own last meeting, were at least `--idle` ago. Recording those times and disconnecting those players are only tested.
 
 **Hopes and scores**
 - No two villagers hope for the same results, even for different points.
 - Everyone's four hopes are worth 7, 6, 5 and 3 points. That every order is as likely, whatever the others have, is only tested.
-- Once they're dealt, a villager's hopes, with their points, are read only to write that villager's own board, and to give the results of a meeting that's over. That board is addressed to the connection in their seat and to no other, and writing it changes nothing else. The proof stops there: it trusts src/hopes.stet to give hopes out only by `hopes_of`, it wouldn't notice code that compared a whole deal with a guess, and what becomes of the letter is only tested.
+- Once they're dealt, a villager's hopes, with their points, are read only to write that villager's own board, to plan a computer's turn in their seat, and to give the results of a meeting that's over. That board is addressed to the connection in their seat and to no other, and writing it changes nothing else. The proof stops there: it trusts src/hopes.stet to give hopes out only by `hopes_of`, it wouldn't notice code that compared a whole deal with a guess, and what becomes of the letter is only tested.
 - A seat in a meeting can be taken only with its key, and its key always gets it back while the village lasts. That keys are random and stay private is only tested.
 - A score is the sum of that villager's hopes that came true. Everyone is placed, and never below someone with fewer points. Of two who tie, the one who spoke earlier in the last round is placed higher.
 
+**Computers**
+- A computer's plan reads no hopes but those of the seat that it plays, with the same trust in src/hopes.stet as above.
+- Its card and its pass are always legal, and go through the same rules as a person's. It plays a card exactly when one would raise its score, and no legal card would raise it more. Its choice among equal cards, and of who gets the stick, is only tested.
+- When a village looks at its clock, a computer moves exactly if the holder is a computer or is marked as having quit, somebody is connected, and it has waited a second. It never runs out of time. Quitting again or coming back doesn't restart its wait. That only a typed `quit` marks a player so, and that the wait begins at each turn or its first `quit`, is only tested.
+- Between meetings, a village refuses a join only for a name that's taken or a table full of people. A refused join displaces nobody, and neither `join` nor `dismiss` unseats a person.
+- A village with only computers says that it may be forgotten, and no key opens a computer's seat.
+
 ## What's only tested
 - Reading commands, finding a connection's village, delivering letters, and all that players are shown. test/referee.py plays 40 meetings over real sockets, and compares their boards, scores and ties with a separate referee's.
-- That nothing you're told before the scores depends on anyone else's hopes or points, all the way from typed lines to outboxes. src/state.tests plays the same meeting with different hopes, with every command, time-outs, returns and each refusal that a meeting can give. It doesn't compare how long a reply takes.
+- That nothing you're told before the scores depends on anyone else's hopes or points, apart from a computer's moves for them, all the way from typed lines to outboxes. src/state.tests plays the same meeting with different hopes, with every command, time-outs, returns and each refusal that a meeting can give. It doesn't compare how long a reply takes.
 - That evidence or a quarrel is refused if its words begin with "unless".
 - How long meetings and seats are kept, from typed lines to outboxes. src/state.tests compares drawn departures, returns and silences with plain models, and test/empty_meetings.py leaves 1,001 meetings empty over real sockets.
 - That silent, absent and slow players can't hold up a meeting.
-- That nobody can flood the others by talking, or by leaving and coming back.
+- That nobody can flood the others by talking, by leaving and coming back, or by inviting and dismissing.
+- Which names computers get, and which of them is displaced.
+- That a computer moves within three seconds. test/computer_villages.py times 500 meetings of one person and seven computers at once. One core plans all their turns, so with several times as many they come later.
 
 Indexes and arithmetic that the compiler can't prove safe are checked at run time.
 
 ## The code
-The rules are in src/standing.stet, debate.stet, stick.stet, hopes.stet and meeting.stet. village.stet seats the players and decides who is told what, in the words of view.stet and lore.stet. state.stet, talk.stet and timekeeper.stet connect that to the network and the clock.
+The rules are in src/standing.stet, debate.stet, stick.stet, hopes.stet and meeting.stet, and computer.stet chooses a computer's moves. village.stet seats the players and decides who is told what, in the words of view.stet and lore.stet. state.stet, talk.stet and timekeeper.stet connect that to the network and the clock.
