@@ -1,23 +1,25 @@
 # Notes
 
 ## Open questions
-None.
+- Is it right to refuse an `undo` that would flood the table? Its ticket gives no limit, but a holder who played and took back without end would overflow the others' outboxes, against rule 8. So that rule wins, past the limit under "Other rules". The other way is to accept it and not tell everyone.
 
 ## Rules that must always hold
 1. An argument stands exactly when every objection to it has fallen, and falls exactly when a standing one attacks it.
 2. A circle with no outside answer stays undecided.
 3. Everyone holds the stick exactly once in each round, and it goes to whoever the speaker chose.
-4. Only the holder of the stick plays: one card at most, from their own hand, against a proposal or an earlier argument.
+4. Only the holder of the stick plays: from their own hand, against a proposal or an earlier argument, and with one card at most on the board from each turn.
 5. No two villagers hope for the same results, even for different points, and nobody learns my hopes, or takes my seat, before the scores. A computer's moves, even as my stand-in, are all that shows of the hopes that it plays for.
 6. I score for just those of my hopes that came true, and nobody with fewer points beats me, nor anyone with as many who spoke after me in the last round.
 7. Nobody can hold up a meeting by going silent, leaving or not reading.
-8. No player can flood the others off the server, by talking or by coming and going.
+8. No player can flood the others off the server, by talking, by coming and going, or by taking back cards.
 9. Everyone plays for 7, 6, 5 and 3 points, and nobody learns where mine lie before the scores.
 10. A refused play costs me nothing.
 11. My key returns my seat, hopes and unplayed cards while my meeting is kept, and I lose no time while nobody is connected.
 12. A computer never cheats: its moves depend on no hopes but those of the seat that it plays, and it obeys every rule of the stick and the cards that I do.
 13. A computer never moves for me unless I left by `quit` and haven't come back.
 14. Computers never hold up a meeting, keep an empty village alive, or keep a person from a seat between meetings.
+15. After `undo`, the board and everyone's cards are exactly as they were before that card was played.
+16. Nobody else can take back my card, not even my stand-in, and neither can I once the stick has left me.
 
 ## Other rules
 - A proposal stands, falls and objects just as an argument does, so one that nobody objects to stands. Circles come only from quarrels and bargains.
@@ -38,6 +40,8 @@ None.
 - A refusal begins with `!`. A mistyped line, one with control characters and one over 512 bytes are refused without closing the connection, since people type them by hand.
 - A player may `say` ten lines at once, and then one a second. A newcomer who takes a seat that was just given up starts with what its last owner had left.
 - A village announces sixteen comings and goings at once, and then one a second. Past that, players still come and go freely, and the others are told once a second who is there now, and who has a stand-in. A computer that's invited, dismissed or displaced counts toward that limit.
+- A village announces 6 KB about cards that are taken back at once, counting each play and its `undo`, and then 1 KB a second. That's about forty cards with the server's words, or ten with the longest. Past that, `undo` is refused and the card stays, until it's typed again up to two seconds later. A turn's first `undo` is never refused for this.
+- `undo` gives the holder no more time.
 - Villagers are listed in the order that they came, so a person who displaces a computer is listed last. Only a person's arrival brings the reminder to type `start`.
 - A computer moves the first time that the clock is looked at once it has waited a second, and uses the server's words for its cards.
 - A stand-in never runs out of time either, even if its player quit at the last moment. A player who comes back after their time is up loses the stick as usual.
