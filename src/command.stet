@@ -25,6 +25,7 @@ pub type Action =
   | who
   | say(Text)
   | play(tactic: Tactic, target: Size, words: Text?)
+  | undo
   | pass(next: Text?)
 
 pub fn parse(line: [u8]) -> Command fails Refusal {
@@ -49,6 +50,8 @@ pub fn parse(line: [u8]) -> Command fails Refusal {
     "who" => :act(:who)
     "say" => :act(:say(own_words(rest) else fail Refusal.say_usage))
     "play" => :act(parse_play(rest) else fail Refusal.play_usage)
+    "undo" if rest.is_empty() => :act(:undo)
+    "undo" => fail Refusal.undo_usage
     "pass" => :act(parse_pass(rest) else fail Refusal.pass_usage)
     else => fail Refusal.unknown_command
   }

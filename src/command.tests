@@ -74,6 +74,9 @@ test "a play that's given a condition is a bargain or is refused, and any other 
   }
 }
 
+expect parse(" UNDO\t") == :act(:undo)
+expect parse("undo 1") fails :undo_usage
+
 expect parse("pass") == :act(:pass(none))
 expect parse("pass bob") == :act(:pass("Bob"))
 expect parse("pass to bob") == :act(:pass("Bob"))

@@ -39,6 +39,8 @@ pub fn Debate.add(edit self, argument: Argument) fails Refusal {
   @arguments.push(argument)
 }
 
+pub fn Debate.remove_latest(edit self) { _ = @arguments.pop() else panic("a card has been played") }
+
 pub fn Debate.refusal_for(self, argument: Argument) -> Refusal? {
   if argument.target >= @point_count() { return :no_such_point }
 

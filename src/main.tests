@@ -731,3 +731,63 @@ test "stand-ins play to the scores, which are their players', and then the seats
     expect send("Eve", "join eve").ends_with("Here now: Ann, Eve.\n")
   })
 }
+
+test "a card that's taken back returns to the hand, and frees its number" with scenarios {
+  with_server(() => {
+    [a, b, c, d] = open_meeting() else panic("four are seated")
+    board = send(a, "board")
+    _ = send(a, "play evidence A")
+    for name in [b, c, d] { _ = receive(name) }
+
+    news = "{a} takes back argument 1.\n  A stands.\n"
+    expect send(a, "undo")
+      == "{news}> You hold the stick. Play a card if you like, then pass to {b} or {c} or {d}.\n"
+    for name in [b, c, d] { expect receive(name) == news }
+    expect send(a, "board") == board and board.contains("3 evidence, 1 quarrel, 1 bargain")
+
+    expect send(a, "play quarrel B").contains("Argument 1 is deadlocked.")
+    expect send(a, "play evidence C").starts_with("! You've played your card")
+    expect send(a, "who").contains("holds the stick  3 evidence, 0 quarrel, 1 bargain")
+  })
+}
+
+// Expects that a line is refused, and that nobody else at the table hears of it.
+fn expect_refusal(player: Str, line: Str, message: Str) {
+  for name in four { _ = receive(name) }
+  expect send(player, line) == "! {message}\n"
+  expect four.all(name => receive(name) == "")
+}
+
+test "only the holder takes back a card, and only in the turn that it was played" with scenarios {
+  with_server(() => {
+    _ = seat_four()
+    expect_refusal("Ann", "undo", "No meeting is under way. To open one, type: start")
+    [a, b, c, d] = open_meeting() else panic("four are seated")
+    _ = send(a, "play evidence A")
+    expect_refusal(b, "undo", "You don't hold the stick.")
+    expect_refusal(a, "undo 1", "Type just: undo")
+    if each(false, true) { wait(122s) } else { _ = send(a, "pass {b}") }
+    expect_refusal(a, "undo", "You don't hold the stick.")
+
+    // Whichever of the others has the stick, this takes it around them and back.
+    for (from, to) in [(b, c), (c, d), (d, b), (b, c), (b, a), (c, a), (d, a)] {
+      _ = send(from, "pass {to}")
+    }
+
+    expect_refusal(a, "undo", "You have no card on the board from this turn.")
+    expect send(a, "board").contains("1. {a}'s evidence")
+  })
+}
+
+test "when everyone plays and takes back twice at once, one card comes and goes" with scenarios {
+  with_server(() => {
+    holder = open_meeting()[0]
+    replies = simulate(
+      only: [],
+      () => tasks.map(four, name => send(name, "play evidence A\nundo\nundo") + receive(name)),
+    )
+    for reply in replies {
+      expect reply.count(" takes back") == 1 and reply.contains("{holder} takes back argument 1.")
+    }
+  })
+}

@@ -128,6 +128,14 @@ pub fn Meeting.play(edit self, argument: Argument) fails Refusal {
   @phase = :has_played
 }
 
+// Takes back this turn's card. Hands are worked out from the debate, so that returns it too.
+pub fn Meeting.undo(edit self, seat: Size) fails Refusal {
+  @check_turn(seat)
+  if @phase is not :has_played { fail Refusal.nothing_to_undo }
+  @debate.remove_latest()
+  @phase = :may_play
+}
+
 // Ends the turn of `seat`. They needn't say who is `next` if there's only one choice. After the
 // last turn, nobody is.
 pub fn Meeting.pass(edit self, seat: Size, next: Size?) fails Refusal {

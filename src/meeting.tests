@@ -48,6 +48,34 @@ test "the last card of a kind can be played, and no more" {
   expect game.object(0, tactic, 0) fails :no_such_card
 }
 
+test "a card that's taken back leaves no trace, however often it's played" {
+  var game = meeting_of_four()
+  game.object(0, :evidence, 0)
+  game.pass(0, 1)
+  before = copy game
+  tactic = each(Tactic.evidence, Tactic.quarrel, Tactic.bargain(1))
+  for target in [0, 2, 3, 4] {
+    game.object(1, tactic, target)
+    game.undo(1)
+    expect game.undo(1) fails :nothing_to_undo
+    expect game == before
+  }
+}
+
+test "only its speaker takes back a card, and only until the stick moves on" {
+  var game = meeting_of_four()
+  game.object(0, :evidence, 0)
+  expect game.undo(1) fails :not_your_turn
+  game.pass(0, 1)
+  expect game.undo(0) fails :not_your_turn
+  for seat in 1..4 {
+    expect game.undo(seat) fails :nothing_to_undo
+    game.pass(seat, (seat + 1) % 4)
+  }
+
+  expect game.undo(0) fails :nothing_to_undo
+}
+
 test "the next speaker has to be named unless only one is left" {
   var game = meeting_of_four()
   game.pass(0, 3)

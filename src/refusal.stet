@@ -31,4 +31,6 @@ pub table Refusal     | message: Str {
   dismiss_usage       | "Type: dismiss NAME"
   seats_fixed         | "Computers can't be invited or dismissed during a meeting."
   not_a_computer      | "Only a computer can be dismissed."
+  undo_usage          | "Type just: undo"
+  nothing_to_undo     | "You have no card on the board from this turn."
 }

@@ -51,7 +51,8 @@ Dice is Random {
 // None of these can move the stick. The plays that are always refused come before those that
 // aren't.
 const idle_lines = "start|board|who|say Trust me.|help|rules|play evidence 99|"
-  + "play bargain C unless C|play quarrel B Never!|play evidence A|play evidence 1|"
+  + "play bargain C unless C|play evidence D|undo 1|undo|undo|"
+  + "play quarrel B Never!|play evidence A|play evidence 1|"
   + "play bargain C unless D|pass nobody|join Eve Oak|join|rejoin|say|play|pass to a b|dance|\r|"
   + "play evidence A unless B|invite|invite a b|dismiss|dismiss Alder|dismiss P0|rejoin Oak 0|quit"
 
@@ -250,7 +251,7 @@ fn tour(me: u8) -> List<Step> {
 
 test "no refusal, time-out or return gives away another's hopes, from any seat" {
   heard = List.filled_by(4, me => compare_worlds(4, me, tour(u8(me)))).join("")
-  expect ["has run out of time", "is back", "seat again", "holds the stick  "].all(
+  expect ["has run out of time", "is back", "seat again", "takes back", "holds the stick  "].all(
     news => heard.contains(news)
   )
 

@@ -70,12 +70,27 @@ pub fn Game.latest_play(self, words: Str, before: [Standing]) -> Text {
   after = @meeting.debate.standings()
   latest = after.size - 1
   var changes: List<Text> = ["Argument {label(latest)} {verb(after[latest])}."]
-  for point in reverse 0..latest {
-    if after[point] != before[point] { changes.push("{label(point)} {verb(after[point])}.") }
-  }
+  changes.append(changed_standings(before, after[..latest]))
 
   card = "{card_for(argument.tactic).name} against {label(argument.target)}{condition(argument)}"
   "{@names[argument.speaker]} plays {card}: \"{words}\"\n  {changes.join(" ")}"
+}
+
+// Tells of the argument that was just taken back, and of all that has changed since `before`.
+pub fn Game.latest_undo(self, before: [Standing]) -> Text {
+  freed = @meeting.debate.point_count()
+  changes = changed_standings(before[..freed], @meeting.debate.standings())
+  news = "{@holder_name()} takes back argument {label(freed)}."
+  if changes.is_empty() { news } else { "{news}\n  {changes.join(" ")}" }
+}
+
+fn changed_standings(before: [Standing], after: [Standing]) -> List<Text> {
+  var changes = List<Text>()
+  for point, state in reverse after {
+    if state != before[point] { changes.push("{label(point)} {verb(state)}.") }
+  }
+
+  changes
 }
 
 pub fn Game.round_heading(self) -> Text { "== Round {@meeting.stick.round()} of {round_count} ==" }

@@ -492,6 +492,7 @@ pub fn Village.act(edit self, client: ClientId, action: Action) {
     :who => @tell(seat, @roll_call())
     :say(words) => @say(seat, words)
     :play(tactic, target, words) => @play(Argument { speaker: seat, tactic, target }, words)
+    :undo => @undo(seat)
     :pass(none) => @pass(seat, none)
     :pass(some(name)) => @pass(seat, @names().find(name) else fail Refusal.no_such_villager)
   }
@@ -564,6 +565,13 @@ fn Village.play(edit self, argument: Argument, own_words: Text?) {
   @current().meeting.play(argument)
   @announce(@current().latest_play(words, before))
   @tell(argument.speaker, @current().prompt())
+}
+
+fn Village.undo(edit self, seat: Size) {
+  before = @current().meeting.debate.standings()
+  @current().meeting.undo(seat)
+  @announce(@current().latest_undo(before))
+  @tell(seat, @current().prompt())
 }
 
 fn Village.pass(edit self, seat: Size, next: Size?) {

@@ -197,8 +197,7 @@ const di = ClientId(3)
 
 // Di has just been given the stick, with Alder's hopes and place.
 fn table_with_di() -> Village {
-  var village = village_of(["Ann", "Bob", "Cy", "Di"])
-  village.begin(Meeting(known_deal(), 0))
+  var village = table_of_people(Meeting(known_deal(), 0))
   village.play_three_cards()
   village
 }
@@ -282,4 +281,42 @@ test "the others hear of a stand-in even when comings and goings are held back" 
   village.leave(cy, :quit)
   expect village.wait(0s)
     == "A computer stands in for Cy.\nPeople keep coming and going. Here now: Ann, Bob, Di."
+}
+
+fn table_of_people(take chosen: Meeting) -> Village {
+  var village = village_of(["Ann", "Bob", "Cy", "Di"])
+  village.begin(chosen)
+  village
+}
+
+// Runs these lines, and keeps only the last one's mail.
+fn Village.enter(edit self, client: ClientId, lines: [Str]) {
+  for line in lines {
+    :act(action) = command.parse(line) else panic("that's an action")
+    _ = @take_mail()
+    @act(client, action)
+  }
+}
+
+test "an undo is told with everything that it changed, latest first" {
+  var village = table_of_people(Meeting(known_deal(), 0))
+  village.enter(ann, ["play evidence A", "pass Bob"])
+  village.enter(bob, ["play bargain B unless A", "pass Cy"])
+  village.enter(cy, ["play quarrel 1", "UNDO"])
+  expect village.news_for(ann)
+    == "Cy takes back argument 3.\n  2 stands. 1 stands. B falls. A falls."
+  village.enter(cy, ["play quarrel C"])
+  expect village.news_for(ann).ends_with("Argument 3 is deadlocked. C is deadlocked.")
+}
+
+test "an undo that changes no standing takes one line, and the next card can be taken back too" {
+  var village = table_of_people(Meeting(known_deal(), 0))
+  village.enter(ann, ["play evidence A", "pass Bob"])
+  village.enter(bob, ["play evidence A", "undo"])
+  expect village.news_for(ann) == "Bob takes back argument 2."
+  expect village.act(bob, :undo) fails :nothing_to_undo
+  village.enter(bob, ["play evidence 1", "undo"])
+  expect village.news_for(ann) == "Bob takes back argument 2.\n  1 stands. A falls."
+  village.enter(bob, ["pass Cy", "board"])
+  expect village.news_for(bob).contains("Your cards: 3 evidence, 1 quarrel, 1 bargain.")
 }
