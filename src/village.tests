@@ -320,3 +320,58 @@ test "an undo that changes no standing takes one line, and the next card can be 
   village.enter(bob, ["pass Cy", "board"])
   expect village.news_for(bob).contains("Your cards: 3 evidence, 1 quarrel, 1 bargain.")
 }
+
+test "a holder who leaves and comes back within the turn may still take back their card" {
+  var village = table_of_people(Meeting(known_deal(), 0))
+  village.enter(ann, ["play evidence A"])
+  village.leave(ann, each(Departure.all))
+  _ = village.come_back(ann)
+  village.enter(ann, ["undo"])
+  expect village.news_for(bob) == "Ann takes back argument 1.\n  A stands."
+}
+
+test "taking back a card buys no time" {
+  var village = table_with_di()
+  _ = village.wait(119s)
+  village.enter(di, ["play evidence C", "undo"])
+  expect village.wait(1s).contains("Di has run out of time.")
+}
+
+// Returns what Ann is told of the end of a meeting, in whose last turn Di types these lines.
+fn ending_after(lines: [Str]) -> Text {
+  var village = table_with_di()
+  for turn in 3..15 {
+    village.act(ClientId(turn % 4), :pass(village.names()[(turn + 1) % 4]))
+  }
+
+  village.enter(di, lines)
+  village.news_for(ann)
+}
+
+test "a card that's taken back on the last turn counts for nothing in the scores" {
+  ending = ending_after(["play evidence B", "undo", "pass"])
+  expect ending == ending_after(["pass"]) and ending.contains(" wins")
+  expect ending == ending_after(["play evidence C", "undo", "pass"])
+  expect ending != ending_after(["play evidence C", "pass"])
+}
+
+test "a card that was taken back counts for nothing when a computer chooses who is next" {
+  var village = table_with_alder(Meeting(known_deal(), 0))
+  village.enter(ann, ["play evidence A", "pass Bob"])
+  village.enter(bob, ["play evidence B", "undo", "pass Cy"])
+  village.enter(cy, ["play quarrel D", "pass"])
+  news = village.wait(1s)
+  expect news.contains("Alder plays bargain against C, unless A")
+  expect news.contains("Argument 3 stands. C falls.\nAlder hands the stick to Ann.\n== Round 2")
+}
+
+test "a stand-in plays afresh if its player took back their card, and never takes one back" {
+  var village = table_of_people(Meeting(known_deal(), 3))
+  has_undone = each(false, true)
+  village.enter(di, ["play quarrel A"])
+  if has_undone { village.enter(di, ["undo"]) }
+  village.leave(di, :quit)
+  expect village.wait(1s).contains("Di hands the stick")
+  expect village.current().meeting.debate.arguments
+    == [Argument { speaker: 3, tactic: :quarrel, target: if has_undone { 3 } else { 0 } }]
+}

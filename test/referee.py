@@ -3,6 +3,7 @@
 
 Each board and score is compared with a referee that's written from the spec's words.
 """
+import copy
 import os
 import random
 import re
@@ -14,6 +15,7 @@ VILLAGES = 40
 PORT = int(os.environ["PORT"])
 PROPOSALS = list("ABCD")
 RESULTS = {"stands": "stands", "falls": "fallen", "is deadlocked": "deadlocked"}
+VERBS = {result: verb for verb, result in RESULTS.items()}
 
 
 def judge(objectors):
@@ -66,6 +68,22 @@ class Player:
         objectors[number] = {"evidence": set(), "quarrel": {target}, "bargain": {unless}}[card]
         line = f"play {card} {target} " + (f"unless {unless} " if card == "bargain" else "")
         self.send(rng.choice([line, line.ljust(512, "x")]))
+        return card
+
+    def play_and_take_back(self, objectors, rng):
+        trial = copy.deepcopy(objectors)
+        self.cards.append(self.play(trial, rng.choice(list(objectors)), rng))
+        self.read_to("> Now")
+
+        before, after = judge(trial), judge(objectors)
+        changes = [f"{p} {VERBS[after[p]]}." for p in reversed(after) if after[p] != before[p]]
+        news = [f"{self.name} takes back argument {list(trial)[-1]}."]
+        if changes:
+            news.append("  " + " ".join(changes))
+        self.send("undo\nboard")
+        text = self.read_to("> You hold the stick.")
+        assert text.splitlines()[:-1] == news, text
+        self.check_board(objectors)
 
 
 def play_meeting(seed):
@@ -83,6 +101,8 @@ def play_meeting(seed):
         for _ in players:
             heard.append(holder)
             holder.check_board(objectors)
+            if rng.random() < 0.5:
+                holder.play_and_take_back(objectors, rng)
 
             # The first five villages always answer the latest argument, for the deepest debates.
             points = list(objectors)
