@@ -791,3 +791,18 @@ test "when everyone plays and takes back twice at once, one card comes and goes"
     }
   })
 }
+
+test "playing and taking back over and over floods nobody, and costs no breath" with scenarios {
+  with_server(() => {
+    [holder, other, ..] = open_meeting() else panic("four are seated")
+    lines = "{"play evidence A ".pad_end(512, 'x')}\nundo\n".repeat(100)
+    for _ in 0..5 { _ = send(holder, lines) }
+    news = receive(other)
+    expect news.size < 8 << 10 and news.count(" takes back") >= 10
+    expect send(other, "who").contains("holds the stick  2 evidence")
+    expect send(holder, "say Sorry.\n".repeat(10)) == "{holder} says: Sorry.\n".repeat(10)
+
+    wait(1s)
+    expect send(holder, "undo").starts_with("{holder} takes back argument 1.")
+  })
+}

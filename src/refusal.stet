@@ -33,4 +33,5 @@ pub table Refusal     | message: Str {
   not_a_computer      | "Only a computer can be dismissed."
   undo_usage          | "Type just: undo"
   nothing_to_undo     | "You have no card on the board from this turn."
+  undoing_too_fast    | "You're taking back cards too fast. Wait a moment, then type: undo"
 }

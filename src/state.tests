@@ -229,6 +229,11 @@ fn line_of(text: Str) -> Line { lines.find(text) else panic("that line isn't lis
 fn tour(me: u8) -> List<Step> {
   var steps = List<Step>()
 
+  // The first holder takes back cards until they're refused.
+  for _ in 0..60 {
+    steps.append([:all_type(line_of("play evidence D")), :all_type(line_of("undo"))])
+  }
+
   // For two rounds, everyone tries everything but passing in each turn, and comes back after.
   for _ in 0..8 {
     for line in 0..line_of("pass") { steps.push(:all_type(line)) }
@@ -295,6 +300,36 @@ fn World.ask(edit self, person: Size, line: Str) -> Text {
 
 fn World.come_back(edit self, seat: Seat) -> Text {
   @ask(seat, "rejoin Oak {key_in(@people[seat].heard)}")
+}
+
+test "all that seven can say, play and take back in a round fits in the eighth's outbox" {
+  names = List.filled_by(8, seat => "{seat}".repeat(16))
+  var world = World { people: List.filled(8, Person {}) }
+  for seat, name in names { world.enter(seat, "join {name} Oak") }
+  world.enter(0, "start")
+  opener = world.holder(0)
+  listener = (opener + 7) % 8
+
+  // Each card answers the one before, which makes for long lists of changed standings.
+  for turn in 0..31 {
+    seat = (opener + turn) % 8
+    target = if turn == 0 { "A" } else { "{turn}" }
+    if turn == 24 { world.people[listener].heard = "" }
+    if turn >= 24 {
+      for _ in 0..12 {
+        for line in ["say ", "play quarrel {target} "] { world.enter(seat, line.pad_end(512, 'x')) }
+        world.enter(seat, "undo")
+      }
+    }
+
+    card = if turn < 24 { "evidence {target}" } else { "bargain {target} unless A" }
+    world.enter(seat, "play {card} ".pad_end(512, 'x'))
+    world.enter(seat, "pass {names[(seat + 1) % 8]}")
+  }
+
+  heard = world.people[listener].heard
+  expect heard.count(" says: ") == 70 and heard.count(" takes back ") > 7
+  expect heard.size < max_outbox_size
 }
 
 // The debate, and one villager's hopes and cards.

@@ -25,6 +25,10 @@ const chat_limit = BucketLimit { n: 1, per: 1s, burst: 10 }
 // The same goes for news of who comes and goes. A whole table can arrive and leave within this.
 const door_limit = BucketLimit { n: 1, per: 1s, burst: 2 * max_villagers }
 
+// And for cards that are played and taken back. This counts the bytes of their news, so that it
+// holds back a flood of long speeches, and not a player who tries one card after another.
+const undo_limit = BucketLimit { n: 1 << 10, per: 1s, burst: 6 << 10 }
+
 const computer_names: List<Text> = [
   "Alder", "Birch", "Cedar", "Elm", "Fern", "Hazel", "Ivy", "Juniper",
 ]
@@ -68,6 +72,9 @@ pub type Village {
   spare_breath: List<Bucket> = [],  // from the seats that were given up
   door: Bucket,
   has_untold_news: Bool = false,  // whether someone came or went without being announced
+  undo_news: Bucket,
+  play_news_size: Size = 0,  // for the latest card
+  has_undone: Bool = false,  // in this turn
   mail: List<Letter> = [],
 }
   // A meeting that's over is put away at once, so it never blocks the next.
@@ -175,7 +182,13 @@ spec fn Village.has_clocks_of(
 }
 
 pub fn Village.new(name: Str, time_limits: TimeLimits) -> Village {
-  Village { name, time_limits, door: Bucket.full(door_limit, Clock.monotonic()) }
+  now = Clock.monotonic()
+  Village {
+    name,
+    time_limits,
+    door: Bucket.full(door_limit, now),
+    undo_news: Bucket.full(undo_limit, now),
+  }
 }
 
 pub fn Village.is_deserted(self) -> Bool {
@@ -563,15 +576,30 @@ fn Village.play(edit self, argument: Argument, own_words: Text?) {
   words =
     own_words else lore.words_for(argument, @current().meeting.debate.arguments, @current().agenda)
   @current().meeting.play(argument)
-  @announce(@current().latest_play(words, before))
+  news = @current().latest_play(words, before)
+  @play_news_size = news.size
+  @announce(news)
   @tell(argument.speaker, @current().prompt())
 }
 
 fn Village.undo(edit self, seat: Size) {
-  before = @current().meeting.debate.standings()
-  @current().meeting.undo(seat)
-  @announce(@current().latest_undo(before))
+  var undone = copy @current()
+  undone.meeting.undo(seat)
+  news = undone.latest_undo(@current().meeting.debate.standings())
+  @pace_undo(@play_news_size + news.size)
+  @game = undone
+  @announce(news)
   @tell(seat, @current().prompt())
+}
+
+fn Village.pace_undo(edit self, news_size: Int) fails Refusal {
+  decision = @undo_news.try_take_many(undo_limit, Clock.monotonic(), news_size) catch _ {
+    panic("a play and its undo are told in under 2 KB")
+  }
+
+  // A slip can always be mended, whatever the earlier speakers did.
+  if decision is not :allowed and @has_undone { fail Refusal.undoing_too_fast }
+  @has_undone = true
 }
 
 fn Village.pass(edit self, seat: Size, next: Size?) {
@@ -589,6 +617,7 @@ fn Village.pass(edit self, seat: Size, next: Size?) {
 
   @current().meeting.pass(seat, next)
   @first_quit = none
+  @has_undone = false
   game = @current()
   if game.meeting.phase is :over {
     ending = "{game.names[seat]} lays down the stick.\n{game.results(titles(@villagers))}"

@@ -375,3 +375,25 @@ test "a stand-in plays afresh if its player took back their card, and never take
   expect village.current().meeting.debate.arguments
     == [Argument { speaker: 3, tactic: :quarrel, target: if has_undone { 3 } else { 0 } }]
 }
+
+test "forty cards can be tried at once, and past the limit the next holder can still mend a slip" {
+  var village = table_of_people(Meeting(known_deal(), 0))
+  var count = 0
+  for _ in 0..100 {
+    village.enter(ann, ["play evidence A", "undo"]) catch :undoing_too_fast { break }
+    count += 1
+  }
+
+  expect 40 <= count <= 50
+  expect village.take_mail().is_empty() and village.current().meeting.debate.arguments.size == 1
+  village.enter(ann, ["pass Bob"])
+  speech = "play evidence 1 ".pad_end(512, 'x')
+  village.enter(bob, [speech, "undo", speech])
+  expect village.act(bob, :undo) fails :undoing_too_fast
+
+  // At a card a second, he can go on for as long as his turn does.
+  for _ in 0..119 {
+    _ = village.wait(1s)
+    village.enter(bob, ["undo", speech])
+  }
+}
