@@ -22,6 +22,7 @@ pub const commands = """
   play quarrel 2           object to something that objects right back
   play bargain A unless B  object to A, unless proposal B stands
                            (add your own words after any play, if you like)
+  undo                     take back the card that you played in this turn
   pass NAME                end your turn, and choose who is heard next
   """
 
@@ -35,6 +36,9 @@ pub const rules = """
   play one card against a proposal or an earlier argument, and then hands the stick
   to someone who hasn't had it this round. The last to speak picks anyone else to
   open the next round.
+
+  Until the stick moves on, you may `undo` your play. The card returns to your hand,
+  and you may play any card, or none. Once you pass or run out of time, it's final.
 
   A proposal or an argument stands when every objection to it has fallen, and falls
   when a standing one attacks it. A circle with no outside answer is deadlocked.

@@ -493,10 +493,12 @@ test "however a line is split, news gets through between its parts, and it has o
 
 test "anyone can read the help and the rules" with scenarios {
   with_server(() => {
-    expect send("visitor", "help").contains("play bargain A unless B")
+    help = send("visitor", "help")
+    expect help.contains("play bargain A unless B") and help.contains("\nundo  ")
     rules = send("visitor", "rules")
     expect rules.contains("A circle with no outside answer is deadlocked.")
     expect rules.contains("7, 6, 5 and 3 points")
+    expect rules.contains("you may `undo` your play")
   })
 }
 
