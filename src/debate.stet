@@ -39,7 +39,12 @@ pub fn Debate.add(edit self, argument: Argument) fails Refusal {
   @arguments.push(argument)
 }
 
-pub fn Debate.remove_latest(edit self) { _ = @arguments.pop() else panic("a card has been played") }
+pub fn Debate.remove_latest(edit self) {
+  proved require not @arguments.is_empty()
+  claim @arguments == (old @arguments)[..old @arguments.size - 1]
+
+  _ = @arguments.pop()
+}
 
 pub fn Debate.refusal_for(self, argument: Argument) -> Refusal? {
   if argument.target >= @point_count() { return :no_such_point }

@@ -5,6 +5,7 @@ import tasks
 import server/listener
 import ./computer
 import ./hopes { Deal }
+import ./meeting { Meeting }
 import ./state { Shared }
 import ./talk
 import ./timekeeper
@@ -18,6 +19,9 @@ claim never uses Deal.hopes_of except [Village.show_board, computer.plan_turn, G
 
 // A plan shows its seat's hopes, so it's made only for a turn that a computer is to take.
 claim never uses computer.plan_turn except [Village.take_computer_turn]
+
+// A card is taken back only by a player's own command, so never by a computer or a stand-in.
+claim never uses Meeting.undo except [Village.act]
 
 type TimeLimit = Duration where it >= 1s, "has to be at least 1s"
 

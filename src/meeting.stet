@@ -35,6 +35,9 @@ pub type Meeting {
     @stick.past_rounds.size == round_count - 1 and @stick.heard.size == @stick.headcount
   }
 
+  // Once the holder has played, the latest argument is their own.
+  claim if @phase is :has_played { @debate.arguments.last()?.speaker == @stick.holder() }
+
   // Nobody plays more cards of a kind than they were dealt.
   claim every seat in 0..@stick.headcount {
     unplayed(@debate, seat, :evidence) >= 0
@@ -128,12 +131,47 @@ pub fn Meeting.play(edit self, argument: Argument) fails Refusal {
   @phase = :has_played
 }
 
+// Whether the debate has lost just the card that the holder played in this turn, which goes on.
+pub spec fn Meeting.is_an_undo_after(self, before: Meeting) -> Bool {
+  before.phase is :has_played
+    and before.debate.arguments.last() is some(card)
+    and card.speaker == before.stick.holder()
+    and @debate.arguments + [card] == before.debate.arguments
+    and @phase is :may_play
+    and identical(@stick, before.stick)
+    and @deal == before.deal
+}
+
 // Takes back this turn's card. Hands are worked out from the debate, so that returns it too.
 pub fn Meeting.undo(edit self, seat: Size) fails Refusal {
+  claim succeeds == ((old self).is_turn_of(seat) and old @phase is :has_played)
+  claim if fails { identical(self, old self) }
+  claim if succeeds { @is_an_undo_after(old self) }
+
   @check_turn(seat)
   if @phase is not :has_played { fail Refusal.nothing_to_undo }
   @debate.remove_latest()
   @phase = :may_play
+}
+
+// Any card that's played can be taken back, and then the whole meeting is as it was.
+pub fn undo_leaves_no_trace(before: Meeting, card: Argument) -> Bool {
+  claim succeeds and result
+
+  var meeting = copy before
+  meeting.play(card) catch _ { return true }
+  meeting.undo(card.speaker)
+  meeting == before
+}
+
+// Once the stick has moved on, nobody can take back a card.
+pub fn passing_is_final(before: Meeting, next: Size?, seat: Size) -> Bool {
+  claim result
+
+  var meeting = copy before
+  meeting.pass(before.stick.holder(), next) catch _ { return true }
+  meeting.undo(seat) catch _ { return true }
+  false
 }
 
 // Ends the turn of `seat`. They needn't say who is `next` if there's only one choice. After the

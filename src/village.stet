@@ -152,6 +152,12 @@ spec fn Village.is_a_play_after(self, before: Village, argument: Argument) -> Bo
     and identical(later.meeting.stick, earlier.meeting.stick)
 }
 
+spec fn Village.is_an_undo_after(self, before: Village) -> Bool {
+  before.game is some(earlier)
+    and @game is some(later)
+    and later.meeting.is_an_undo_after(earlier.meeting)
+}
+
 // Whether nobody is connected, and the last to go left at this time.
 spec fn Village.is_empty_since(self, time: MonotonicTime) -> Bool {
   every villager in @villagers {
@@ -468,14 +474,16 @@ pub fn Village.act(edit self, client: ClientId, action: Action) {
   // Nothing that the holder does but passing buys more time.
   claim if old @game is not none and action is not :pass(_) { @turn_began == old @turn_began }
 
-  // Only the connection in the holder's seat can play a card, move the stick or restart its clock.
+  // Only the connection in the holder's seat can play or take back a card, move the stick or
+  // restart its clock.
   claim if old @game is some(game)
       and not ((old @villagers).get(game.meeting.stick.holder()) is some(holder)
         and holder.presence == :here(client)) {
     @is_same_turn_as(old self)
   }
 
-  // Even the holder changes a meeting only by the card that they name, or by passing.
+  // Even the holder changes a meeting only by the card that they name, by taking it back, or by
+  // passing.
   claim if old @game is some(game) {
     match action {
       :play(tactic, target, _) if succeeds => @is_a_play_after(old self, Argument {
@@ -483,6 +491,7 @@ pub fn Village.act(edit self, client: ClientId, action: Action) {
         tactic,
         target,
       })
+      :undo if succeeds => @is_an_undo_after(old self)
       :pass(_) if succeeds => @is_a_turn_after(old self)
       else => @is_same_turn_as(old self)
     }
@@ -583,6 +592,8 @@ fn Village.play(edit self, argument: Argument, own_words: Text?) {
 }
 
 fn Village.undo(edit self, seat: Size) {
+  claim if succeeds { @is_an_undo_after(old self) } else { @is_same_turn_as(old self) }
+
   var undone = copy @current()
   undone.meeting.undo(seat)
   news = undone.latest_undo(@current().meeting.debate.standings())
