@@ -32,16 +32,18 @@ After those three plays, your board might begin:
 
 You may add your own words after a play. Only a bargain has a condition, so evidence or a quarrel is refused if its words begin with the word "unless", in any case.
 
+Until the stick moves on, `undo` takes back the card that you played in this turn. It returns to your hand, everyone is told, and you may play any card or none. That gives you no more time. So that nobody can flood the table, `undo` is refused for a moment after about forty in a rush, or fewer if the plays had long speeches. A turn's first is never held back.
+
 The most points win, and a tie goes to whoever spoke earlier in the last round. Use `say` to plead or lie, `board` and `who` to look around, and `rules` and `help` for the rest.
 
 ## Computer villagers
 Between meetings, any seated player can type `invite` or `invite NAME` to seat a computer, and `dismiss NAME` to remove one. So to play alone, type `join NAME`, `invite` three times, and `start`. A person who joins a full village displaces its most recently invited computer. Computers stay between meetings, but they never count as connected, and never move while nobody is.
 
-A computer takes its whole turn one to three seconds after it gets the stick, and never runs out of time. It knows only its own hopes.
+A computer takes its whole turn one to three seconds after it gets the stick, and never runs out of time. It knows only its own hopes, and never takes back a card.
 - It plays the card that would give it the highest score if the meeting ended then, and no card if none would raise its score. Among equals it prefers a bargain, then a quarrel, then evidence; then the earliest target; then the earliest condition.
-- It adds up what each villager's cards did to its score as they were played, and passes to whoever has the lowest total, at random among equals.
+- It adds up what each villager's cards did to its score as they were played, and passes to whoever has the lowest total, at random among equals. A card that was taken back counts for nothing.
 
-If you type `quit` in a meeting, a computer stands in with your name, hopes and remaining cards, and the score is yours. Its moves hint at your hopes, as your own would. Your `rejoin` line takes the seat back, with the cards that are left. If you're cut off or silent, you get no stand-in and your cards aren't spent.
+If you type `quit` in a meeting, a computer stands in with your name, hopes and remaining cards, and the score is yours. Its moves hint at your hopes, as your own would. If you have a card on the board from this turn, it only passes. Your `rejoin` line takes the seat back, with the cards that are left. If you're cut off or silent, you get no stand-in and your cards aren't spent.
 
 ## What's proved
 The proofs cover the calls that return. A call that panics is undone.
@@ -53,11 +55,12 @@ The proofs cover the calls that return. A call that panics is undone.
 **Turns and cards**
 - Everyone holds the stick exactly once in each of four rounds, and a meeting is scored only after its last turn. The stick goes to the villager whose name the holder gave, if they may have it, and there's always someone who may.
 - The holder's `pass` with no name is accepted exactly when one villager is left to be heard in the round, who gets the stick, or on the last turn.
-- Only the holder can play: once in a turn, against a proposal or an earlier argument, with a card that they still have. Once its line has been read, every such play is accepted, except a bargain that names its own target. A refused play or pass changes nothing in the meeting.
-- Nobody plays more than three evidence, one quarrel and one bargain.
-- No connection but the one in the holder's seat can play, pass or restart the turn's clock. An accepted play adds just the card that was named, an accepted pass begins the next turn or ends the last, and no other action changes the meeting. That the village adds no refusals of its own to those above, except for an unknown name, is only tested.
+- Only the holder can play: while they have no card on the board from this turn, against a proposal or an earlier argument, with a card that they still have. Once its line has been read, every such play is accepted, except a bargain that names its own target. A refused play, `undo` or pass changes nothing in the meeting.
+- Nobody has more than three evidence, one quarrel and one bargain on the board.
+- An accepted `undo` removes just the holder's own card from this turn, and leaves the board and everyone's cards exactly as they were before it was played. Once the stick has moved on, nobody can take that card back.
+- No connection but the one in the holder's seat can play, take back a card, pass or restart the turn's clock. An accepted play adds just the card that was named, an accepted pass begins the next turn or ends the last, and no other action but `undo` changes the meeting. That the village adds no refusals of its own to those above, except for an unknown name or a flood of `undo`, is only tested.
 - Once a connection has been sent away, as when its seat is taken over, its commands change nothing.
-- When a village looks at its clock and somebody is connected, a holder whose time is up loses the stick, and the next turn begins with the same debate. Apart from a computer's turn, looking changes nothing else in the meeting, and it can't crash the server. Leaving, rejoining and playing don't restart that clock. That it's restarted for each turn, and looked at every second, is only tested.
+- When a village looks at its clock and somebody is connected, a holder whose time is up loses the stick, and the next turn begins with the same debate. Apart from a computer's turn, looking changes nothing else in the meeting, and it can't crash the server. Leaving, rejoining, playing and taking back don't restart that clock. That it's restarted for each turn, and looked at every second, is only tested.
 
 **Coming and going**
 - Nobody runs out of time while nobody is connected. A return changes no hopes, cards or arguments, and the turn, a stand-in's wait and each absence go on from where they stopped at the latest departure.
@@ -74,18 +77,18 @@ The proofs cover the calls that return. A call that panics is undone.
 
 **Computers**
 - A computer's plan reads no hopes but those of the seat that it plays, with the same trust in src/hopes.stet as above.
-- Its card and its pass are always legal, and go through the same rules as a person's. It plays a card exactly when one would raise its score, and no legal card would raise it more. Its choice among equal cards, and of who gets the stick, is only tested.
+- Its card and its pass are always legal, and go through the same rules as a person's. It never takes back a card. It plays a card exactly when one would raise its score, and no legal card would raise it more. Its choice among equal cards, and of who gets the stick, is only tested.
 - When a village looks at its clock, a computer moves exactly if the holder is a computer or is marked as having quit, somebody is connected, and it has waited a second. It never runs out of time. Quitting again or coming back doesn't restart its wait. That only a typed `quit` marks a player so, and that the wait begins at each turn or its first `quit`, is only tested.
 - Between meetings, a village refuses a join only for a name that's taken or a table full of people. A refused join displaces nobody, and neither `join` nor `dismiss` unseats a person.
 - A village with only computers says that it may be forgotten, and no key opens a computer's seat.
 
 ## What's only tested
-- Reading commands, finding a connection's village, delivering letters, and all that players are shown. test/referee.py plays 40 meetings over real sockets, and compares their boards, scores and ties with a separate referee's.
+- Reading commands, finding a connection's village, delivering letters, and all that players are shown. test/referee.py plays 40 meetings over real sockets, and compares their boards, news of `undo`, scores and ties with a separate referee's.
 - That nothing you're told before the scores depends on anyone else's hopes or points, apart from a computer's moves for them, all the way from typed lines to outboxes. src/state.tests plays the same meeting with different hopes, with every command, time-outs, returns and each refusal that a meeting can give. It doesn't compare how long a reply takes.
 - That evidence or a quarrel is refused if its words begin with "unless".
 - How long meetings and seats are kept, from typed lines to outboxes. src/state.tests compares drawn departures, returns and silences with plain models, and test/empty_meetings.py leaves 1,001 meetings empty over real sockets.
 - That silent, absent and slow players can't hold up a meeting.
-- That nobody can flood the others by talking, by leaving and coming back, or by inviting and dismissing.
+- That nobody can flood the others by talking, by leaving and coming back, by inviting and dismissing, or by playing and taking back.
 - Which names computers get, and which of them is displaced.
 - That a computer moves within three seconds. test/computer_villages.py times 500 meetings of one person and seven computers at once. One core plans all their turns, so with several times as many they come later.
 

@@ -98,7 +98,7 @@ fn Meeting.check_turn(self, seat: Size) {
   if seat != @stick.holder() { fail Refusal.not_your_turn }
 }
 
-// Only the holder plays, once in a turn, and from their own hand.
+// Only the holder plays, from their own hand, and with no card on the board from this turn.
 pub spec fn Meeting.allows(self, argument: Argument) -> Bool {
   @is_turn_of(argument.speaker)
     and @phase is :may_play
