@@ -46,41 +46,49 @@ A computer takes its whole turn one to three seconds after it gets the stick, an
 If you type `quit` in a meeting, a computer stands in with your name, hopes and remaining cards, and the score is yours. Its moves hint at your hopes, as your own would. If you have a card on the board from this turn, it only passes. Your `rejoin` line takes the seat back, with the cards that are left. If you're cut off or silent, you get no stand-in and your cards aren't spent.
 
 ## What's proved
-The proofs cover the calls that return. A call that panics is undone.
+The proofs don't rule out a panic. A command that panics is undone.
 
 **The debate**
 - A proposal or an argument stands exactly when every objection to it has fallen, and falls exactly when a standing one attacks it. Each card makes just the objections in the table above.
 - A circle with no outside answer is undecided. So neither side wins a quarrel, unless something else that stands objects to one of them.
 
 **Turns and cards**
-- Everyone holds the stick exactly once in each of four rounds, and a meeting is scored only after its last turn. The stick goes to the villager whose name the holder gave, if they may have it, and there's always someone who may.
-- The holder's `pass` with no name is accepted exactly when one villager is left to be heard in the round, who gets the stick, or on the last turn.
-- Only the holder can play: while they have no card on the board from this turn, against a proposal or an earlier argument, with a card that they still have. Once its line has been read, every such play is accepted, except a bargain that names its own target. A refused play, `undo` or pass changes nothing in the meeting.
+- Everyone holds the stick exactly once in each of four rounds, and a meeting is scored only after its last turn.
+- The stick goes to the villager whom the holder names, if they may have it, and there's always someone who may.
+- Only the holder can play: while they have no card on the board from this turn, against a proposal or an earlier argument, with a card that they still have. A bargain can't name its own target.
 - Nobody has more than three evidence, one quarrel and one bargain on the board.
-- An accepted `undo` removes just the holder's own card from this turn, and leaves the board and everyone's cards exactly as they were before it was played. Once the stick has moved on, nobody can take that card back.
-- No connection but the one in the holder's seat can play, take back a card, pass or restart the turn's clock. An accepted play adds just the card that was named, an accepted pass begins the next turn or ends the last, and no other action but `undo` changes the meeting. That the village adds no refusals of its own to those above, except for an unknown name or a flood of `undo`, is only tested.
-- Once a connection has been sent away, as when its seat is taken over, its commands change nothing.
-- When a village looks at its clock and somebody is connected, a holder whose time is up loses the stick, and the next turn begins with the same debate. Apart from a computer's turn, looking changes nothing else in the meeting, and it can't crash the server. Leaving, rejoining, playing and taking back don't restart that clock. That it's restarted for each turn, and looked at every second, is only tested.
+- A play adds just the card that was named, and a pass begins the next turn or ends the last. A refused play, `undo` or pass changes nothing in the meeting, and neither does talking or looking around.
+- `undo` removes just the holder's own card from this turn, and leaves the board and everyone's cards exactly as they were before it was played. Once the stick has moved on, nobody can take that card back.
+- Only the connection in the holder's seat can play, take back a card or pass.
 
-**Coming and going**
-- Nobody runs out of time while nobody is connected. A return changes no hopes, cards or arguments, and the turn, a stand-in's wait and each absence go on from where they stopped at the latest departure.
-- A village says that its empty meeting may be forgotten exactly when its time is up or every person last left by `quit`. That the server then forgets it, and otherwise only to stay within 1,000, is only tested, as is recording when each player left and whether they typed `quit`.
+That the server accepts every legal move, apart from a flood of `undo`, is only tested. So is where it sends a `pass` with no name.
+
+**Time, and coming and going**
+- While somebody is connected, a holder whose time is up loses the stick when the clock is next checked. Apart from a computer's turn, the clock changes nothing else in a meeting.
+- Leaving, rejoining, playing and taking back don't restart the time that `--turn` allows.
+- Nobody runs out of time while nobody is connected. A return changes no hopes, cards or arguments, and the meeting's clocks go on from where they stopped.
+- An empty meeting is due to be forgotten exactly when its time is up or every person last left by `quit`.
 - No village is forgotten while somebody is connected to it. For the limit of 1,000, that's checked each time, and not proved.
-- A village names nobody as idle during a meeting. Outside one, it names exactly the people whose last line, and its own last meeting, were at least `--idle` ago. Recording those times and disconnecting those players are only tested.
+- Nobody counts as idle during a meeting. Outside one, a person does exactly when their last line and the village's last meeting were both at least `--idle` ago.
+- Once the server has sent a connection away, its commands change nothing.
+
+What feeds these rules is only tested: recording when turns begin, when players type or leave, and whether they typed `quit`. So is acting on them: checking the clock every second, forgetting just the meetings that are due or over the limit, and sending away a connection that's idle or whose seat was taken over.
 
 **Hopes and scores**
 - No two villagers hope for the same results, even for different points.
 - Everyone's four hopes are worth 7, 6, 5 and 3 points. That every order is as likely, whatever the others have, is only tested.
-- Once they're dealt, a villager's hopes, with their points, are read only to write that villager's own board, to plan a computer's turn in their seat, and to give the results of a meeting that's over. That board is addressed to the connection in their seat and to no other, and writing it changes nothing else. The proof stops there: it trusts src/hopes.stet to give hopes out only by `hopes_of`, it wouldn't notice code that compared a whole deal with a guess, and what becomes of the letter is only tested.
-- A seat in a meeting can be taken only with its key, and its key always gets it back while the village lasts. That keys are random and stay private is only tested.
+- Your hopes and their points are read only to write your own board, to plan a computer's turn in your seat, and to give the final scores. Your board is addressed to you alone. The proof trusts src/hopes.stet to give hopes out only by `hopes_of`, and wouldn't notice code that compared a whole deal with a guess. Your own hopes do hint at the others', as NOTES.md explains.
+- During a meeting, a seat can be taken only with its key, and that key always gets it back until the meeting ends or is forgotten. That keys are random and stay private is only tested.
 - A score is the sum of that villager's hopes that came true. Everyone is placed, and never below someone with fewer points. Of two who tie, the one who spoke earlier in the last round is placed higher.
 
 **Computers**
-- A computer's plan reads no hopes but those of the seat that it plays, with the same trust in src/hopes.stet as above.
-- Its card and its pass are always legal, and go through the same rules as a person's. It never takes back a card. It plays a card exactly when one would raise its score, and no legal card would raise it more. Its choice among equal cards, and of who gets the stick, is only tested.
-- When a village looks at its clock, a computer moves exactly if the holder is a computer or is marked as having quit, somebody is connected, and it has waited a second. It never runs out of time. Quitting again or coming back doesn't restart its wait. That only a typed `quit` marks a player so, and that the wait begins at each turn or its first `quit`, is only tested.
+- A computer reads no hopes but those of the seat that it plays, with the same trust in src/hopes.stet as above.
+- Its card and its pass are always legal, and it never takes back a card.
+- It chooses a card exactly when one would raise its score, and no legal card would raise it more. Its choice among equal cards, and of who gets the stick, is only tested.
+- It plays the card that it chose. For a meeting's very last turn, that's neither proved nor tested.
+- When the clock is checked, a computer moves exactly if the holder is a computer or has quit, somebody is connected, and it has waited a second. It never runs out of time. Coming back, or a second `quit` in the same turn, doesn't restart its wait. This rests on the same records of turns and quits as above.
 - Between meetings, a village refuses a join only for a name that's taken or a table full of people. A refused join displaces nobody, and neither `join` nor `dismiss` unseats a person.
-- A village with only computers says that it may be forgotten, and no key opens a computer's seat.
+- A village with only computers is due to be forgotten, and no key opens a computer's seat.
 
 ## What's only tested
 - Reading commands, finding a connection's village, delivering letters, and all that players are shown. test/referee.py plays 40 meetings over real sockets, and compares their boards, news of `undo`, scores and ties with a separate referee's.
