@@ -25,3 +25,44 @@ In a scratch copy, all 142 claims were still proved with these slips. The commit
 - A `pass` with no name always goes to the first seat.
 - Looking at a village's clock panics, and the timekeeper doesn't contain the panic.
 - A connection whose seat is taken over isn't sent away.
+
+## 2027-01-08, at ea1c47b
+One bug was found. This review looked at connections, load and long runs, and left the game's rules to the one above.
+
+### Bug: a stranger's blank lines stop every village's clock
+**Input.** Run the server with `--turn 5s`. Seat Ann with three computers in one village, and four people in another. A stranger opens 8,000 connections, and sends this once on each, with a different N. That takes 0.2 s over loopback.
+
+    join X FN
+    invite
+    invite
+    invite
+    start
+    (60,000 blank lines)
+
+Three seconds later both honest villages type `start`. Ann passes to Alder if she has the stick, and the four people stay silent.
+
+**The right answer.** The computer moves within three seconds, as README.md says ("one to three seconds after it gets the stick"). The silent holder loses the stick within about six, since NOTES.md lets a time limit run "up to a second over". Rules 7 and 14 say that neither a silent player nor a computer holds up a meeting.
+
+**What it did.** Both meetings stood still for over two minutes, with no word to the players, while the server went on answering commands promptly.
+
+| Stranger's connections | Blank lines on each | The computer's turn | The 5 s turn | Slowest `who` in a third village |
+|-|-|-|-|-|
+| 1,000 | 60,000 | 2.4 s | 5.8 s | 0.10 s |
+| 3,000 | 60,000 | 15 s | 15 s | 0.10 s |
+| 8,000 | 60,000 | 132 s | 132 s | 0.21 s |
+| 8,000 | none | 1.4 s | 5.9 s | 0.02 s |
+
+README.md warns that computers come later when there are very many meetings, but the last row has the same meetings and is on time. In another run, where the 8,000 kept sending, both turns took 105 s, and the next time-out came 183 s after the stranger had hung up. With 1,000 connections that kept sending `board` in meetings of eight, a lone player's computers took up to 6.7 s. With 300 they were on time.
+
+### For the owner to decide
+1. **A player whose network just goes dead isn't treated as cut off.** I had a client's socket drop every packet, as when a laptop loses its wifi, with the default limits. A solo player who rejoined 4.5 minutes later, within `--keep`, had lost two turns and was in round 3. One who rejoined after 9 minutes found the meeting over, and was shown no scores. At a table of four, such a holder kept the stick for the whole 120 s, and not 30, and the others still hadn't been told that they'd left after 16 minutes. NOTES.md counts only the end of a connection as being cut off, so this is allowed, but a player would expect rule 11 to cover it. Should the server try to notice a dead connection sooner?
+
+### What else was tried
+All of this ran against the built server, over real sockets, and went as the docs say.
+- 90,000 random joins, invites, dismissals, starts, quits, lost connections and rejoins, against a model of the seats. They included 2,020 displaced computers, 3,700 takeovers, and 5,580 keys that were stale or for another village.
+- 30,000 random steps around the limit of 1,000 empty meetings, against a model of which is forgotten, with returns and refused joins between them.
+- 8,440 meetings on the same eight connections, each with 32 cards in one chain and long speeches, and then 205,000 short connections. Memory levelled off at 6 MB.
+- A server with 256 files, or 64 or 16 MB. It said when it was full, and still took 1,100 meetings that were left empty. A full server turns away a player with a good key too.
+- A player who stopped reading was dropped after 61 s, and their key worked. A silent visitor was dropped after 600 s.
+- First lines that resemble HTTP, or begin with a byte order mark or telnet's options. Text sent a byte at a time, lines near 512, 1,024 and 1,536 bytes split at the limit with either ending, and 5,000 commands followed by a half-close.
+- Near misses of a bargain. `play evidence A (unless B)` and `play evidence A - unless B` spend evidence, since their words don't begin with "unless", but `undo` returns it.
