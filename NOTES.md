@@ -1,7 +1,7 @@
 # Notes
 
 ## Open questions
-- Is it right to refuse an `undo` that would flood the table? Its ticket gives no limit, but a holder who played and took back without end would overflow the others' outboxes, against rule 8. So that rule wins, past the limit under "Other rules". The other way is to accept it and not tell everyone.
+None.
 
 ## Rules that must always hold
 1. An argument stands exactly when every objection to it has fallen, and falls exactly when a standing one attacks it.
