@@ -1,0 +1,61 @@
+#!/usr/bin/env python3
+"""Times two honest meetings while a stranger floods thousands of others, over real sockets."""
+import asyncio
+import os
+import resource
+import socket
+
+from harness import Player, run, seat_four, timed
+
+FILES_NEEDED = 12_000  # The server keeps a quarter of its files in reserve.
+
+
+def flood(port, texts):
+    """Starts a meeting for each text, and sends it. Returns the connections, which stay open."""
+    connections = [socket.create_connection(("127.0.0.1", port), timeout=20) for _ in texts]
+    for connection in connections:
+        assert connection.recv(1000).startswith(b"Welcome")
+    for n, (connection, text) in enumerate(zip(connections, texts)):
+        connection.sendall(f"join X F{n}\ninvite\ninvite\ninvite\nstart\n".encode() + text)
+    return connections
+
+
+async def computers_turn(ann):
+    if "You hold" in await ann.ask("start", "holds? the stick"):
+        await ann.ask("pass Alder", "Ann hands the stick")
+    return await timed(ann.read_to("hands the stick"))
+
+
+async def silent_turn(table):
+    await table[0].ask("start", "Your cards")
+    return await timed(table[0].read_to("has run out of time"))
+
+
+def check_flood(title, texts):
+    async def check(port):
+        ann = await Player.join(port, "Ann", "Alone", computers=3)
+        table = await seat_four(port, "Four")
+        connections = flood(port, texts)
+        await asyncio.sleep(3)
+        computer, turn = await asyncio.gather(computers_turn(ann), silent_turn(table))
+        print(f"{title}: a computer took {computer:.2f} s, and a 5 s turn {turn:.2f} s")
+        assert computer <= 3 and turn <= 7  # A time limit may run a second over, even when quiet.
+        for connection in connections:
+            connection.close()
+
+    run(check, "--turn", "5s")
+
+
+def main():
+    _, most_files = resource.getrlimit(resource.RLIMIT_NOFILE)
+    if 0 <= most_files < FILES_NEEDED:
+        with open(os.environ["SKIP_FILE"], "w") as reason:
+            reason.write(f"it needs {FILES_NEEDED} open files")
+        return
+
+    resource.setrlimit(resource.RLIMIT_NOFILE, (FILES_NEEDED, most_files))
+    check_flood("blank lines", [b"\n" * 60_000] * 8000)
+    check_flood("mistyped lines", [b"xyzzy\n" * 10_000] * 3000)
+
+
+main()

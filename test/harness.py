@@ -1,0 +1,69 @@
+"""Starts the built server, and plays people over real sockets, for the scripts that time it."""
+import asyncio
+import os
+import re
+import socket
+import subprocess
+import time
+
+
+def run(check, *options):
+    """Calls `check` with the port of a new server."""
+    command = [os.environ["PROGRAM"], "--listen", "127.0.0.1:0", *options]
+    server = subprocess.Popen(command, stdout=subprocess.PIPE)
+    try:
+        asyncio.run(check(int(server.stdout.readline().split(b":")[-1])))
+    finally:
+        server.kill()
+        server.wait(10)
+
+
+async def timed(work):
+    began = time.monotonic()
+    await work
+    return time.monotonic() - began
+
+
+class Player:
+    @classmethod
+    async def connect(cls, port):
+        self = cls()
+        self.socket = socket.create_connection(("127.0.0.1", port))
+        self.reader, self.writer = await asyncio.open_connection(sock=self.socket)
+        await self.read_to("Take a seat")
+        return self
+
+    @classmethod
+    async def join(cls, port, name, village, computers=0):
+        self = await cls.connect(port)
+        self.name = name
+        reply = await self.ask(f"join {name} {village}", "Here now")
+        self.way_back = re.search(r"rejoin .*", reply)[0]
+        for _ in range(computers):
+            await self.ask("invite", "Here now")
+        return self
+
+    def send(self, line):
+        self.writer.write(f"{line}\n".encode())
+
+    async def read_to(self, pattern, within=20):
+        """Returns all that's sent, up to the end of the first line that matches."""
+        lines = []
+
+        async def read():
+            while not (lines and re.search(pattern, lines[-1])):
+                lines.append((await self.reader.readuntil()).decode())
+
+        try:
+            await asyncio.wait_for(read(), within)
+        except asyncio.TimeoutError:
+            raise AssertionError(f"no {pattern!r} in {within:.0f} s, only {lines}") from None
+        return "".join(lines)
+
+    async def ask(self, line, pattern):
+        self.send(line)
+        return await self.read_to(pattern)
+
+
+async def seat_four(port, village):
+    return [await Player.join(port, name, village) for name in ["Ann", "Bob", "Cy", "Di"]]
