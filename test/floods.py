@@ -2,12 +2,25 @@
 """Times two honest meetings while a stranger floods thousands of others, over real sockets."""
 import asyncio
 import os
+import random
 import resource
 import socket
 
 from harness import Player, run, seat_four, timed
 
 FILES_NEEDED = 12_000  # The server keeps a quarter of its files in reserve.
+
+# Lines that are answered, refused, too long or never ended, and that are cheap or costly to run.
+LINES = [
+    b"\n", b"xyzzy\n", b"\xff\n", b"x" * 600 + b"\n", b"x" * 5000, b"help\n", b"rules\n", b"who\n",
+    b"board\n", b"start\n", b"invite\n", b"dismiss Alder\n", b"join Y\n", b"rejoin F0 0\n",
+    b"say " + "é".encode() * 250 + b"\n", b"play quarrel A\nundo\n", b"pass Alder\npass Birch\n",
+]
+
+
+def draw_flood(rng):
+    text = b"".join(rng.choices(LINES, k=rng.randint(1, 3)))
+    return text * (60_000 // len(text))
 
 
 def flood(port, texts):
@@ -31,15 +44,26 @@ async def silent_turn(table):
     return await timed(table[0].read_to("has run out of time"))
 
 
+async def pasted_lines(player):
+    player.send("\n".join(["who"] * 20))
+    for _ in range(20):
+        await player.read_to("^In Quiet")
+
+
 def check_flood(title, texts):
     async def check(port):
         ann = await Player.join(port, "Ann", "Alone", computers=3)
         table = await seat_four(port, "Four")
+        onlooker = await Player.join(port, "Eve", "Quiet")
         connections = flood(port, texts)
         await asyncio.sleep(3)
         computer, turn = await asyncio.gather(computers_turn(ann), silent_turn(table))
         print(f"{title}: a computer took {computer:.2f} s, and a 5 s turn {turn:.2f} s")
         assert computer <= 3 and turn <= 7  # A time limit may run a second over, even when quiet.
+
+        paste = await timed(pasted_lines(onlooker))
+        print(f"{title}: twenty pasted lines took {paste:.2f} s")
+        assert paste <= 1
         for connection in connections:
             connection.close()
 
@@ -56,6 +80,8 @@ def main():
     resource.setrlimit(resource.RLIMIT_NOFILE, (FILES_NEEDED, most_files))
     check_flood("blank lines", [b"\n" * 60_000] * 8000)
     check_flood("mistyped lines", [b"xyzzy\n" * 10_000] * 3000)
+    rng = random.Random(0)
+    check_flood("drawn lines", [draw_flood(rng) for _ in range(8000)])
 
 
 main()
