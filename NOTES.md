@@ -20,6 +20,7 @@ None.
 14. Computers never hold up a meeting, keep an empty village alive, or keep a person from a seat between meetings.
 15. After `undo`, the board and everyone's cards are exactly as they were before that card was played.
 16. Nobody else can take back my card, not even my stand-in, and neither can I once the stick has left me.
+17. Nothing that's typed in another village, or goes wrong there, holds up my meeting.
 
 ## Other rules
 - A proposal stands, falls and objects just as an argument does, so one that nobody objects to stands. Circles come only from quarrels and bargains.

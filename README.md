@@ -11,6 +11,10 @@ A player who's cut off in a meeting comes back with the `rejoin` line that `join
 
 Outside a meeting, a seated player who sends no line for 30 minutes, or as `--idle` says, is disconnected, which frees their seat. A blank line is enough to keep it. Each of the three times has to be at least 1s.
 
+A connection may send 32 lines at once, and then one a second. Past that it's read more slowly, taking turns with all the others that are past it, but none of its lines is lost or reordered. So a flood of lines doesn't hold up other villages.
+
+One limit remains, which is that one core plans every computer's turn. On the machine where this was measured, a computer still moved within three seconds after 8,000 meetings with computers had begun at once. With 8,000 meetings of seven computers being played to the end, it took up to six, and time limits wait for the same work.
+
 ## The game
 There are four proposals, A to D. You secretly hope that two will stand, one will fall and one will be deadlocked. Those hopes are worth 7, 6, 5 and 3 points, in a random order that's drawn for you alone, so a deadlock may be worth 7 to you and 3 to someone else. Your board shows your points, and the final scores show everyone's.
 
@@ -98,7 +102,8 @@ What feeds these rules is only tested: recording when turns begin, when players 
 - That silent, absent and slow players can't hold up a meeting.
 - That nobody can flood the others by talking, by leaving and coming back, by inviting and dismissing, or by playing and taking back.
 - Which names computers get, and which of them is displaced.
-- That a computer moves within three seconds. test/computer_villages.py times 500 meetings of one person and seven computers at once. One core plans all their turns, so with several times as many they come later.
+- That a computer moves within three seconds. test/computer_villages.py times 500 meetings of one person and seven computers at once.
+- That a flood of lines holds up no other village. test/floods.py times a computer, a silent holder and twenty pasted lines, while up to 8,000 connections send lines of every kind.
 
 Indexes and arithmetic that the compiler can't prove safe are checked at run time.
 

@@ -7,7 +7,7 @@ import ./computer
 import ./hopes { Deal }
 import ./meeting { Meeting }
 import ./state { Shared }
-import ./talk
+import ./talk { SlowLane }
 import ./timekeeper
 import ./view { Game }
 import ./village { TimeLimits, Village }
@@ -36,7 +36,7 @@ data Options is cli.Cli {
 // The exit code is 2 for a bad option, and 1 for any other failure.
 fn main() {
   Options { listen: address, turn, keep, idle } = cli.read<Options>("stick")
-  with Shared = state.new(TimeLimits { turn, keep, idle }) {
+  with Shared = state.new(TimeLimits { turn, keep, idle }), SlowLane = talk.new_slow_lane() {
     has_listened = listener.serve(
       address.host,
       address.port,

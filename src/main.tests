@@ -526,6 +526,42 @@ test "talk stays in its village, and a flood of it is held back" with scenarios 
   })
 }
 
+// Sends four lines for each guest, all at once, and expects each answer in its place.
+fn expect_flood_answered(village: Str, guest_count: Size) {
+  _ = send(village, "join ann {village}")
+  var lines = "", answers = ""
+  for n in 0..guest_count {
+    lines.add("invite c{n}\n\nxyzzy\ndismiss c{n}\n")
+    answers.add("C{n} joins {village}. Here now: Ann, C{n} (computer).\n")
+    answers.add("! That isn't a command. Type `help`, or to talk: say WORDS\nC{n} leaves.\n")
+  }
+
+  reply = scenarios.write_bytes_until(village, "{lines}quit\n", 10s, reply => reply.is_closed())
+  heard = reply.bytes().utf8_lossy()
+
+  // The clock may add a summary of who is there.
+  expect heard.lines().filter(line => not line.starts_with("People keep coming"))
+    == "{answers}Farewell.".lines()
+}
+
+type GuestCount = Int where 0 <= it <= 100
+
+test "of several floods at once, no line is lost or answered out of order" (counts: [GuestCount; 3])
+    with scenarios {
+  with_server(() => {
+    simulate(only: [], () => tasks.each_index(3, i => expect_flood_answered("V{i}", counts[i])))
+  })
+}
+
+test "twenty pasted lines are answered at once" with scenarios {
+  with_server(() => {
+    _ = send("Ann", "join ann")
+    since = checkpoint()
+    expect send("Ann", "who\n".repeat(20)) == "In Greenhollow: Ann.\n".repeat(20)
+    expect checkpoint().at - since.at < 1000
+  })
+}
+
 // Sends these lines and then quits, on 200 connections in turn, which takes about a second.
 fn come_and_go(lines: Str) -> List<Text> {
   List.filled_by(200, n => write_bytes("visit{n}", "{lines}\nquit\n", 1s).bytes().utf8_lossy())

@@ -1,5 +1,7 @@
 // Handles one connection: it runs each line that arrives, and sends what's in its outbox.
 import net
+import rate_limit { Bucket, BucketLimit }
+import semaphore { Semaphore }
 import shared_state
 import tasks
 import server/listener
@@ -9,6 +11,15 @@ import ./state { Shared }
 import ./village { ClientId }
 
 const max_line_size = 512
+
+// A connection that sends more lines than this, or pieces of an overlong one, is in the slow lane.
+const paste_limit = BucketLimit { n: 1, per: 1s, burst: 32 }
+
+// The connections in the slow lane take turns, so that all together they get no more of the core
+// than one other does.
+pub shared port SlowLane = Semaphore
+
+pub fn new_slow_lane() -> Semaphore { Semaphore.new(1) }
 
 pub const options: listener.Options = listener.Options {
   idle_timeout: 10m,  // This is long enough to read the rules before joining.
@@ -30,7 +41,7 @@ pub fn handle_connection(edit connection: listener.Connection) {
   claim never uses network except [listener.Connection.read_line_or, listener.Connection.send]
 
   visit = Visit { client: shared_state.change(Shared, (all, tx) => all.connect(edit tx)) }
-  var is_overlong = false
+  var is_overlong = false, pace = Bucket.full(paste_limit, Clock.monotonic())
   loop {
     outbox = shared_state.change(Shared, (all, _) => all.take_outbox(visit.client))
     connection.send(outbox.text)
@@ -43,7 +54,18 @@ pub fn handle_connection(edit connection: listener.Connection) {
 
     if next_line(edit connection, visit.client, edit is_overlong) is some(line) {
       run_line(visit.client, line) catch reason { refuse(visit.client, reason) }
+      give_way(edit pace)
+    } else if is_overlong {
+      give_way(edit pace)
     }
+  }
+}
+
+// Lets the others go first, if this connection has been sending faster than anyone types.
+fn give_way(edit pace: Bucket) fails listener.EndReason {
+  if pace.try_take(paste_limit, Clock.monotonic()) is :allowed { return }
+  semaphore.with_permit(SlowLane, () => { _ = tasks.sleep(0s) }) catch _ {
+    fail listener.EndReason.draining  // Only a shutdown cancels a connection's task.
   }
 }
 
