@@ -1,12 +1,11 @@
 #!/usr/bin/env python3
 """Times two honest meetings while a stranger floods thousands of others, over real sockets."""
 import asyncio
-import os
 import random
 import resource
 import socket
 
-from harness import Player, run, seat_four, timed
+from harness import Player, run, seat_four, skip, timed
 
 FILES_NEEDED = 12_000  # The server keeps a quarter of its files in reserve.
 
@@ -73,9 +72,7 @@ def check_flood(title, texts):
 def main():
     _, most_files = resource.getrlimit(resource.RLIMIT_NOFILE)
     if 0 <= most_files < FILES_NEEDED:
-        with open(os.environ["SKIP_FILE"], "w") as reason:
-            reason.write(f"it needs {FILES_NEEDED} open files")
-        return
+        return skip(f"it needs {FILES_NEEDED} open files")
 
     resource.setrlimit(resource.RLIMIT_NOFILE, (FILES_NEEDED, most_files))
     check_flood("blank lines", [b"\n" * 60_000] * 8000)

@@ -1,10 +1,16 @@
 """Starts the built server, and plays people over real sockets, for the scripts that time it."""
 import asyncio
+import ctypes
 import os
 import re
 import socket
+import struct
 import subprocess
 import time
+
+# From Linux's headers. The filter is one instruction, which keeps no bytes of any packet.
+SO_ATTACH_FILTER, SO_DETACH_FILTER = 26, 27
+DROP_EVERYTHING = ctypes.create_string_buffer(struct.pack("HBBI", 0x06, 0, 0, 0))
 
 
 def run(check, *options):
@@ -25,9 +31,12 @@ async def timed(work):
 
 
 class Player:
+    everyone = []  # Python would hang up for a player whom nothing refers to.
+
     @classmethod
     async def connect(cls, port):
         self = cls()
+        cls.everyone.append(self)
         self.socket = socket.create_connection(("127.0.0.1", port))
         self.reader, self.writer = await asyncio.open_connection(sock=self.socket)
         await self.read_to("Take a seat")
@@ -64,6 +73,30 @@ class Player:
         self.send(line)
         return await self.read_to(pattern)
 
+    def lose_network(self):
+        program = struct.pack("HP", 1, ctypes.addressof(DROP_EVERYTHING))
+        self.socket.setsockopt(socket.SOL_SOCKET, SO_ATTACH_FILTER, program)
+
+    def regain_network(self):
+        self.socket.setsockopt(socket.SOL_SOCKET, SO_DETACH_FILTER, 0)
+
 
 async def seat_four(port, village):
     return [await Player.join(port, name, village) for name in ["Ann", "Bob", "Cy", "Di"]]
+
+
+async def meet(port, village, holder):
+    """Returns Ann, Bob, Cy and Di, once the one who's named has just been given the stick."""
+    table = await seat_four(port, village)
+    table[0].send("start")
+    [opener] = [each for each in table if "You hold" in await each.read_to("holds? the stick")]
+    if opener.name != holder:
+        opener.send(f"pass {holder}")
+        for each in table:
+            await each.read_to("You hold the stick" if each.name == holder else "hands the stick")
+    return table
+
+
+def skip(reason):
+    with open(os.environ["SKIP_FILE"], "w") as file:
+        file.write(reason)
