@@ -21,6 +21,7 @@ None.
 15. After `undo`, the board and everyone's cards are exactly as they were before that card was played.
 16. Nobody else can take back my card, not even my stand-in, and neither can I once the stick has left me.
 17. Nothing that's typed in another village, or goes wrong there, holds up my meeting.
+18. A dead network counts as being cut off, and silence alone never does during a meeting.
 
 ## Other rules
 - A proposal stands, falls and objects just as an argument does, so one that nobody objects to stands. Circles come only from quarrels and bargains.
@@ -47,4 +48,4 @@ None.
 - A computer moves the first time that the clock is looked at once it has waited a second, and uses the server's words for its cards.
 - A stand-in never runs out of time either, even if its player quit at the last moment. A player who comes back after their time is up loses the stick as usual.
 - Only `who` marks a stand-in. The scores give that player's plain name, and "Here now" leaves them out. Plays, passes and the winner's line give a computer's plain name.
-- A client is disconnected if it falls 64 KB behind, blocks the server's writes for a minute, or is silent for ten minutes without a seat.
+- A client is disconnected if it falls 64 KB behind, has no room for what it's sent for about 25 seconds, or is silent for ten minutes without a seat.

@@ -9,6 +9,8 @@ A village debate game for four to eight villagers, served over TCP to any line-b
 
 A player who's cut off in a meeting comes back with the `rejoin` line that `join` gave them. If nobody is connected, the meeting's clocks stand still, and it's kept for five minutes, or as `--keep` says, unless everyone left by `quit`. At most 1,000 empty meetings are kept, and past that the one that has been empty longest is forgotten.
 
+A player whose network goes dead counts as cut off within 60 seconds. It takes about 25, or up to about 50 if they're first sent something partway through. An outage of ten seconds or less costs nothing, and nobody has to type or be sent anything to stay connected in a meeting. These times are for a server on Linux.
+
 Outside a meeting, a seated player who sends no line for 30 minutes, or as `--idle` says, is disconnected, which frees their seat. A blank line is enough to keep it. Each of the three times has to be at least 1s.
 
 A connection may send 32 lines at once, and then one a second. Past that it's read more slowly, taking turns with all the others that are past it, but none of its lines is lost or reordered. So a flood of lines doesn't hold up other villages.
@@ -100,6 +102,7 @@ What feeds these rules is only tested: recording when turns begin, when players 
 - That evidence or a quarrel is refused if its words begin with "unless".
 - How long meetings and seats are kept, from typed lines to outboxes. src/state.tests compares drawn departures, returns and silences with plain models, and test/empty_meetings.py leaves 1,001 meetings empty over real sockets.
 - That silent, absent and slow players can't hold up a meeting.
+- That a dead network is noticed in time, and a short outage costs nothing. test/dead_networks.py has real sockets drop every packet at drawn moments. slow/dead_holders.py follows two holders for the minutes after that, and is run by hand.
 - That nobody can flood the others by talking, by leaving and coming back, by inviting and dismissing, or by playing and taking back.
 - Which names computers get, and which of them is displaced.
 - That a computer moves within three seconds. test/computer_villages.py times 500 meetings of one person and seven computers at once.

@@ -3,6 +3,7 @@ import net
 import rate_limit { Bucket, BucketLimit }
 import semaphore { Semaphore }
 import shared_state
+import sockets { OptionValue, SocketOption, Sockets }
 import tasks
 import server/listener
 import ./command
@@ -21,6 +22,17 @@ pub shared port SlowLane = Semaphore
 
 pub fn new_slow_lane() -> Semaphore { Semaphore.new(1) }
 
+// These have the system end a connection whose peer has answered nothing for 25 s, and probe a
+// quiet one, which its player doesn't see. Sending to a quiet connection starts that time again, so
+// it has to be under half of the minute that's promised. Resends come ever further apart, so it has
+// to be over twice the 10 s that an outage may last.
+const liveness_options: List<(SocketOption, OptionValue)> = [
+  (:user_timeout, :time(25s)),
+  (:keepalive_idle, :time(5s)),
+  (:keepalive_interval, :time(2s)),
+  (:keepalive_probes, :number(10)),
+]
+
 pub const options: listener.Options = listener.Options {
   idle_timeout: 10m,  // This is long enough to read the rules before joining.
   shutdown_timeout: 4s,
@@ -38,8 +50,13 @@ fn disconnect(client: ClientId) {
 
 pub fn handle_connection(edit connection: listener.Connection) {
   // Any other way to read would hold up this client's news for as long as it waited.
-  claim never uses network except [listener.Connection.read_line_or, listener.Connection.send]
+  claim never uses network except [
+    listener.Connection.read_line_or,
+    listener.Connection.send,
+    Sockets.set_option,
+  ]
 
+  watch_for_dead_network(connection.socket)
   visit = Visit { client: shared_state.change(Shared, (all, tx) => all.connect(edit tx)) }
   var is_overlong = false, pace = Bucket.full(paste_limit, Clock.monotonic())
   loop {
@@ -57,6 +74,14 @@ pub fn handle_connection(edit connection: listener.Connection) {
       give_way(edit pace)
     } else if is_overlong {
       give_way(edit pace)
+    }
+  }
+}
+
+fn watch_for_dead_network(socket: net.Conn) {
+  for (option, value) in liveness_options {
+    if Sockets.set_option(socket, option, value) is :failed(reason) {
+      Log.line("couldn't set {option} on a connection: {reason}")
     }
   }
 }

@@ -304,7 +304,7 @@ fn Village.dismiss(edit self, client: ClientId, name: Str) {
 
 pub type Return = wrong_key | resumed | took_over(from: ClientId)
 
-// A key works even if its seat looks taken, since a dead connection can linger for minutes.
+// A key works even if its seat looks taken, since a dead connection can linger for a minute.
 pub fn Village.rejoin(edit self, client: ClientId, key: Str, now: MonotonicTime) -> Return {
   claim (result is :wrong_key) == every villager in old @villagers { villager.key != key }
   claim if result is :wrong_key {
