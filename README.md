@@ -9,7 +9,7 @@ A village debate game for four to eight villagers, served over TCP to any line-b
 
 A player who's cut off in a meeting comes back with the `rejoin` line that `join` gave them. If nobody is connected, the meeting's clocks stand still, and it's kept for five minutes, or as `--keep` says, unless everyone left by `quit`. At most 1,000 empty meetings are kept, and past that the one that has been empty longest is forgotten.
 
-A player whose network goes dead counts as cut off within 60 seconds. It takes about 25, or up to about 50 if they're first sent something partway through. An outage of ten seconds or less costs nothing, and nobody has to type or be sent anything to stay connected in a meeting. These times are for a server on Linux.
+A player whose network goes dead counts as cut off within 60 seconds. It takes about 25, or up to about 50 if they're first sent something partway through. An outage of ten seconds or less costs nothing, and nobody has to type or be sent anything to stay connected in a meeting. These times are for a server on Linux. If a connection is being read slowly and is sent nothing, its end is noticed only once the lines that it had sent have been read.
 
 Outside a meeting, a seated player who sends no line for 30 minutes, or as `--idle` says, is disconnected, which frees their seat. A blank line is enough to keep it. Each of the three times has to be at least 1s.
 

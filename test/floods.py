@@ -63,6 +63,10 @@ def check_flood(title, texts):
         paste = await timed(pasted_lines(onlooker))
         print(f"{title}: twenty pasted lines took {paste:.2f} s")
         assert paste <= 1
+
+        # Someone in the slow lane is answered as their lines are read, and not after the last.
+        onlooker.send("\n" * 20 + "who" + "\n" * 5000)
+        await onlooker.read_to("^In Quiet", within=10)
         for connection in connections:
             connection.close()
 
