@@ -91,7 +91,7 @@ What feeds these rules is only tested: recording when turns begin, when players 
 - A computer reads no hopes but those of the seat that it plays, with the same trust in src/hopes.stet as above.
 - Its card and its pass are always legal, and it never takes back a card.
 - It chooses a card exactly when one would raise its score, and no legal card would raise it more. Its choice among equal cards, and of who gets the stick, is only tested.
-- It plays the card that it chose. For a meeting's very last turn, that's neither proved nor tested.
+- It plays the card that it chose before it passes, even on a meeting's last turn. That the scores then count that card is only tested.
 - When the clock is checked, a computer moves exactly if the holder is a computer or has quit, somebody is connected, and it has waited a second. It never runs out of time. Coming back, or a second `quit` in the same turn, doesn't restart its wait. This rests on the same records of turns and quits as above.
 - Between meetings, a village refuses a join only for a name that's taken or a table full of people. A refused join displaces nobody, and neither `join` nor `dismiss` unseats a person.
 - A village with only computers is due to be forgotten, and no key opens a computer's seat.

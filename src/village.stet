@@ -129,12 +129,19 @@ spec fn Village.follows_plan(self, before: Village, plan: computer.Plan) -> Bool
   before.game is some(earlier) and match @game {
     some(later) => later.meeting.turn_number() == earlier.meeting.turn_number() + 1
       and plan.rivals.has(later.meeting.stick.holder())
-      and later.meeting.debate.arguments == match plan.card {
-        some(card) => earlier.meeting.debate.arguments + [card]
-        none => earlier.meeting.debate.arguments
-      }
+      and @has_card_of(before, plan)
     none => earlier.meeting.is_last_turn()
   }
+}
+
+// Whether the debate has gained just this plan's card, if it has one.
+spec fn Village.has_card_of(self, before: Village, plan: computer.Plan) -> Bool {
+  before.game is some(earlier)
+    and @game is some(later)
+    and later.meeting.debate.arguments == match plan.card {
+      some(card) => earlier.meeting.debate.arguments + [card]
+      none => earlier.meeting.debate.arguments
+    }
 }
 
 // Whether a computer may move: it has the holder's seat or they quit, and somebody is connected.
@@ -714,6 +721,11 @@ fn Village.take_computer_turn(edit self) {
   proved require @is_computers_turn()
   claim succeeds and @keeps_meeting_seated_as(old self)
   claim old @game is some(game) and @follows_plan(old self, computer.plan_turn(game.meeting))
+
+  // Its card is on the board when it passes, even on the last turn, after which the board is gone.
+  claim before Village.pass(passing, _, _) {
+    old @game is some(game) and passing.has_card_of(old self, computer.plan_turn(game.meeting))
+  }
 
   holder = @current().meeting.stick.holder()
   plan = computer.plan_turn(@current().meeting)

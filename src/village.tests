@@ -397,3 +397,46 @@ test "forty cards can be tried at once, and past the limit the next holder can s
     village.enter(bob, ["undo", speech])
   }
 }
+
+// The fourth seat has just been given the last turn. It played the first two of the three cards.
+fn last_turn_after_three_cards() -> Meeting {
+  var chosen = Meeting(known_deal(), 0)
+  for turn in 0..15 {
+    if turn == 3 {
+      chosen.play(Argument { speaker: 3, tactic: :quarrel, target: 3 })
+    }
+
+    if turn == 7 {
+      chosen.play(Argument { speaker: 3, tactic: :evidence, target: 2 })
+    }
+
+    if turn == 14 {
+      chosen.play(Argument { speaker: 2, tactic: :evidence, target: 1 })
+    }
+
+    chosen.pass(turn % 4, (turn + 1) % 4)
+  }
+
+  chosen
+}
+
+fn score_in(news: Str, title: Str) -> Int? {
+  row = try news.cut_text("\n  {title}  ").1
+  row.words().first()?.to_int()
+}
+
+test "a computer plays its card on the last turn, and that counts in the scores" {
+  var village = table_with_alder(last_turn_after_three_cards())
+  news = village.wait(1s)
+  expect news.starts_with("Alder plays bargain against 3, unless C")
+  expect score_in(news, "Alder (computer)") == 21
+}
+
+test "a stand-in does too, for a player who would have scored less by passing" {
+  var village = table_of_people(last_turn_after_three_cards())
+  has_quit = each(false, true)
+  if has_quit { village.leave(di, :quit) } else { village.enter(di, ["pass"]) }
+  news = village.wait(1s)
+  expect news.contains("Di plays bargain against 3, unless C") == has_quit
+  expect score_in(news, "Di") == if has_quit { 21 } else { 15 }
+}
