@@ -844,3 +844,71 @@ test "playing and taking back over and over floods nobody, and costs no breath" 
     expect send(holder, "undo").starts_with("{holder} takes back argument 1.")
   })
 }
+
+const no_seat = "! No seat is being kept for that key.\n"
+
+// Plays a meeting in whose last turn Ann is cut off. Returns its results as the table saw them,
+// less the prompt, and the line that would bring each player back.
+fn end_without_ann() -> (Text, Map<Text, Text>) {
+  tickets = seat_four()
+
+  // Whoever opens, the first round doesn't end with Ann, so she can open the others.
+  turns = open_meeting() + four + four + four
+  for turn in 0..15 { _ = send(turns[turn], "pass {turns[turn + 1]}") }
+  close("Ann")
+  ending = send("Di", "play evidence A\npass").cut_text("Di lays down the stick.\n").1
+    else panic("Di spoke last")
+  results = ending.strip_suffix(" To meet again, type: start\n") else panic("the table is prompted")
+  expect results.starts_with("== The village has decided ==") and results.contains("fallen      A.")
+  ("{results}\n", tickets)
+}
+
+// Sends a line on a new connection, which the server has to close, and returns the answer.
+fn last_answer(line: Str) -> Text {
+  _ = receive("caller")
+  reply = write_bytes("caller", "{line}\n", 1s)
+  expect reply.is_closed()
+  close("caller")
+  reply.bytes().utf8_lossy()
+}
+
+test "a player who was cut off at the end is shown the results, even once strangers meet there"
+    with scenarios {
+  with_server(() => {
+    (results, tickets) = end_without_ann()
+    expect last_answer(tickets["Ann"]) == results + no_seat
+
+    for name in four[1..] { _ = send(name, "quit") }
+    expect send("Eve", "join ann{"\ninvite".repeat(3)}\nstart").contains("== Round 1 of 4 ==")
+    for name in four { expect last_answer(tickets[name]) == results + no_seat }
+    expect last_answer("rejoin Greenhollow {"0".repeat(32)}") == no_seat
+    expect last_answer(tickets["Ann"].replace("Greenhollow", "Oak")) == no_seat
+  })
+}
+
+test "--keep says how long results are shown" with scenarios {
+  with_options("--keep 3s", () => {
+    (results, tickets) = end_without_ann()
+    wait(2s)
+    expect last_answer(tickets["Ann"]) == results + no_seat
+    wait(3s)
+    expect last_answer(tickets["Ann"]) == no_seat
+  })
+}
+
+test "a player who still has a seat is shown the results too, until their next meeting"
+    with scenarios {
+  with_server(() => {
+    (results, tickets) = end_without_ann()
+    for name in ["Cy", "Bob again", "Bob later"] { _ = receive(name) }
+    expect send("Bob again", tickets["Bob"]) == "{results}You have Bob's seat again.\n"
+    expect receive("Cy") == "" and receive("Di") == ""
+    expect send("Cy", tickets["Ann"]) == "! You already have a seat.\n"
+
+    _ = send("Cy", "invite\nstart")
+    _ = receive("Bob again")
+    board = send("Bob again", "board")
+    expect send("Bob later", tickets["Bob"]) == "{board}You have Bob's seat again.\n"
+    expect last_answer(tickets["Ann"]) == results + no_seat
+  })
+}
