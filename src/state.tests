@@ -550,3 +550,164 @@ test "whatever people type, a seat is freed after just thirty silent minutes out
     }
   }
 }
+
+// The tests below follow each key that's given out, and the results that it should show.
+
+type Home = Int where 0 <= it < 2
+
+// These add up to the 40 s that results are kept here, and to a second either side of it.
+table Gap | seconds: Int {
+  moment  | 1
+  meeting | 16
+  rest    | 23
+}
+
+type Event = join(Home) | start(u8) | leave(u8, by_quit: Bool) | use_key(u8, Home) | wait(Gap)
+
+type Events = List<Event> where it.size <= 40
+
+// `results` is what the table saw of this key's latest meeting, if that ended, `age` seconds ago.
+data Ticket {
+  home: Home,
+  key: Text,
+  client: ClientId?,
+  is_in_meeting: Bool = false,
+  results: Text = "",
+  age: Int = 0,
+}
+
+type Valley {
+  state: State = State { time_limits: TimeLimits { turn: 1s, keep: 40s, idle: forever } },
+  tx: Tx = Tx.for_test(),
+  tickets: List<Ticket> = [],
+}
+
+fn Valley.ask(edit self, client: ClientId, line: Str) -> Text {
+  _ = @state.take_outbox(client)
+  @state.run(edit @tx, client, command.parse(line)) catch reason {
+    @state.refuse(edit @tx, client, reason)
+  }
+
+  @state.take_outbox(client).text
+}
+
+fn Valley.join(edit self, home: Home) {
+  client = @state.connect(edit @tx)
+  reply = @ask(client, "join P{@tickets.size} V{home}")
+  rest = reply.cut_text("  rejoin V{home} ").1 else return
+  @tickets.push(Ticket { home, key: rest[..32], client })
+}
+
+fn Valley.start(edit self, n: Size) {
+  client = @tickets[n].client else return
+  var reply = @ask(client, "start")
+  while reply.contains("at least four") {
+    _ = @ask(client, "invite")
+    reply = @ask(client, "start")
+  }
+
+  if not reply.contains("calls the meeting to order") { return }
+  home = @tickets[n].home
+  for edit ticket in @tickets {
+    if ticket.home != home { continue }
+    ticket.is_in_meeting = ticket.client is not none
+    if ticket.is_in_meeting { ticket.results = "" }
+  }
+}
+
+fn Valley.leave(edit self, n: Size, by_quit: Bool) {
+  client = @tickets[n].client.take() else return
+  if by_quit { _ = @ask(client, "quit") }
+  @state.disconnect(edit @tx, client)
+}
+
+fn Valley.wait_a_second(edit self) {
+  _ = tasks.sleep(1s)
+  for home in @state.villages_to_tick(Clock.monotonic()) { @state.tick(edit @tx, home) }
+  for edit ticket in @tickets { ticket.age += 1 }
+  for witness in copy @tickets {
+    heard = @state.take_outbox(witness.client else continue).text
+    ending = heard.cut_text("lays down the stick.\n").1 else continue
+    for edit ticket in @tickets {
+      if ticket.home != witness.home or not ticket.is_in_meeting { continue }
+      ticket.results = ending.replace(" To meet again, type: start", "")
+      ticket.age = 0
+      ticket.is_in_meeting = false
+    }
+  }
+}
+
+// Expects just the results that this key is owed, and then its seat or the refusal.
+fn Valley.use_key(edit self, n: Size, home: Home) {
+  ticket = copy @tickets[n]
+  client = @state.connect(edit @tx)
+  reply = @ask(client, "rejoin V{home} {ticket.key}")
+  owed = if home == ticket.home and ticket.age < 40 { ticket.results } else { "" }
+  expect reply.starts_with(owed)
+  answer = reply[owed.size..]
+  expect not answer.contains(scores_heading) and not answer.contains(" wins")
+
+  if home != ticket.home or (ticket.client is none and not ticket.is_in_meeting) {
+    expect answer == "{wrong_key}\n" and @state.take_outbox(client).is_last
+  } else if ticket.client is not none {
+    expect answer.ends_with("You have P{n}'s seat again.\n")
+  }
+
+  if @state.is_seated(client) { @tickets[n].client = client }
+}
+
+test "whatever happens, a key shows just its latest meeting's results, for just their time" (
+  events: Events,
+) {
+  var valley = Valley {}
+  opening: List<Event> = [:join(0), :join(0), :join(1), :start(0)]
+  for event in opening + events + [:wait(:meeting)] {
+    count = valley.tickets.size
+    match event {
+      :join(home) => valley.join(home)
+      :start(n) => valley.start(Int(n) % count)
+      :leave(n, by_quit) => valley.leave(Int(n) % count, by_quit)
+      :use_key(n, home) => valley.use_key(Int(n) % count, home)
+      :wait(gap) => for _ in 0..gap.seconds { valley.wait_a_second() }
+    }
+
+    // Using a key could change what happens next, so this tries them all in a copy.
+    var trial = copy valley
+    for n in 0..trial.tickets.size {
+      for home in 0..2 { trial.use_key(n, home) }
+    }
+  }
+}
+
+// Has a village meet to its scores, in no time.
+fn Valley.meet(edit self, players: [ClientId]) {
+  _ = @ask(players[0], "start")
+  var turn = 0
+  while not @ask(players[turn % 4], "pass P{(turn + 1) % 4}").contains(" wins") { turn += 1 }
+}
+
+// Returns four who have joined a village, and the line that would bring the first back.
+fn Valley.seat_four(edit self, village: Str) -> (List<ClientId>, Text) {
+  players = List.filled_by(4, _ => @state.connect(edit @tx))
+  replies = List.filled_by(4, seat => @ask(players[seat], "join P{seat} {village}"))
+  (players, replies[0].lines()[1])
+}
+
+test "only the latest 1,000 meetings' results are kept, and they keep no village alive" {
+  var valley = Valley {}, ways_back = List<Text>()
+  (regulars, regulars_way_back) = valley.seat_four("Regular")
+  for n in 0..1000 {
+    // The regulars' first meeting is the first to go, and has to leave them their second.
+    if n is 0 | 2 { valley.meet(regulars) }
+    (players, way_back) = valley.seat_four("V{n}")
+    valley.meet(players)
+    for client in players { valley.state.disconnect(edit valley.tx, client) }
+    ways_back.push(way_back)
+  }
+
+  expect valley.state.villages.keys() == ["Regular"]
+  for n, way_back in ways_back + [regulars_way_back] {
+    client = valley.state.connect(edit valley.tx)
+    expect valley.ask(client, way_back).starts_with(scores_heading) == (n != 0)
+  }
+}
