@@ -25,7 +25,7 @@ async def check_table(port):
 
 async def check_alone(port):
     ann = await Player.join(port, "Ann", "Alone", computers=3)
-    await ann.ask("start", "You have 2m|You have 120s")
+    await ann.ask("start", "You have 120s")
     board = await ann.ask("board", "You hold the stick")
     ann.lose_network()
     await asyncio.sleep(270)
