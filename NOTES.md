@@ -22,6 +22,7 @@ None.
 16. Nobody else can take back my card, not even my stand-in, and neither can I once the stick has left me.
 17. Nothing that's typed in another village, or goes wrong there, holds up my meeting.
 18. A dead network counts as being cut off, and silence alone never does during a meeting.
+19. A meeting's results are shown only once it's over, and only to those who sat in it.
 
 ## Other rules
 - A proposal stands, falls and objects just as an argument does, so one that nobody objects to stands. Circles come only from quarrels and bargains.
@@ -34,6 +35,7 @@ None.
 - `pass` needs no name when only one villager is left to be heard. On the last turn it closes the meeting, whichever villager it names.
 - When a holder's time runs out, the stick goes at random to someone who may have it. A holder who was cut off gets 30 seconds at most.
 - Someone who leaves during a meeting keeps their seat, their turns and their score until it ends. `rejoin` with the key from `join` gets the seat back, and closes any older connection to it, whose waiting lines are ignored. A wrong key closes the connection.
+- A connection that already has a seat is refused `rejoin`, and shown no results. A key's results are gone from the `start` of its next meeting, even if that one is forgotten before its end. Every meeting that ends counts toward the latest 1,000, even once no key shows it.
 - Nobody joins a village during its meeting, even one that nobody is connected to. Outside a meeting, a village is forgotten as soon as its last person goes.
 - An empty meeting is kept from its latest departure, and an absent holder's 30 seconds and a computer's wait stand still with the turn's clock. It's forgotten at once if every person last left by `quit`. Any other end of a connection counts as being cut off, and so does a reset that arrives before its `quit` has been read.
 - Outside a meeting, a seated player's silence is counted from their last line or the end of their last meeting, whichever is later. Any line counts once it has ended, even a blank, refused or overlong one.

@@ -9,6 +9,8 @@ A village debate game for four to eight villagers, served over TCP to any line-b
 
 A player who's cut off in a meeting comes back with the `rejoin` line that `join` gave them. If nobody is connected, the meeting's clocks stand still, and it's kept for five minutes, or as `--keep` says, unless everyone left by `quit`. At most 1,000 empty meetings are kept, and past that the one that has been empty longest is forgotten.
 
+For as long as `--keep` after a meeting ends, the `rejoin` line of anyone who sat in it first shows its decisions, scores and winner. Then they get their seat if they still have one, and otherwise the usual refusal. That holds even if they quit or the village has been forgotten, until their key is in another meeting. Only the latest 1,000 meetings' results are kept.
+
 A player whose network goes dead counts as cut off within 60 seconds. It takes about 25, or up to about 50 if they're first sent something partway through. An outage of ten seconds or less costs nothing, and nobody has to type or be sent anything to stay connected in a meeting. These times are for a server on Linux. If a connection is being read slowly and is sent nothing, its end is noticed only once the lines that it had sent have been read.
 
 Outside a meeting, a seated player who sends no line for 30 minutes, or as `--idle` says, is disconnected, which frees their seat. A blank line is enough to keep it. Each of the three times has to be at least 1s.
@@ -86,6 +88,7 @@ What feeds these rules is only tested: recording when turns begin, when players 
 - Your hopes and their points are read only to write your own board, to plan a computer's turn in your seat, and to give the final scores. Your board is addressed to you alone. The proof trusts src/hopes.stet to give hopes out only by `hopes_of`, and wouldn't notice code that compared a whole deal with a guess. Your own hopes do hint at the others', as NOTES.md explains.
 - During a meeting, a seat can be taken only with its key, and that key always gets it back until the meeting ends or is forgotten. That keys are random and stay private is only tested.
 - A score is the sum of that villager's hopes that came true. Everyone is placed, and never below someone with fewer points. Of two who tie, the one who spoke earlier in the last round is placed higher.
+- Results are written only for a meeting that's over, and are marked with the keys of just those who sat in it. Looking them up finds them only with one of those keys and that village's name, less than `--keep` after the end that they record. That `rejoin` shows just what's found, that it's found whenever it should be, and that a new meeting hides it, are only tested.
 
 **Computers**
 - A computer reads no hopes but those of the seat that it plays, with the same trust in src/hopes.stet as above.
@@ -101,7 +104,9 @@ What feeds these rules is only tested: recording when turns begin, when players 
 - That nothing you're told before the scores depends on anyone else's hopes or points, apart from a computer's moves for them, all the way from typed lines to outboxes. src/state.tests plays the same meeting with different hopes, with every command, time-outs, returns and each refusal that a meeting can give. It doesn't compare how long a reply takes.
 - That evidence or a quarrel is refused if its words begin with "unless".
 - How long meetings and seats are kept, from typed lines to outboxes. src/state.tests compares drawn departures, returns and silences with plain models, and test/empty_meetings.py leaves 1,001 meetings empty over real sockets.
+- Which results a key shows. src/state.tests tries every key after each step of drawn meetings, and ends 1,002 meetings.
 - That silent, absent and slow players can't hold up a meeting.
+- That a village that panics spares the others' clocks, in src/timekeeper.tests.
 - That a dead network is noticed in time, and a short outage costs nothing. test/dead_networks.py has real sockets drop every packet at drawn moments. slow/dead_holders.py follows two holders for the minutes after that, and is run by hand.
 - That nobody can flood the others by talking, by leaving and coming back, by inviting and dismissing, or by playing and taking back.
 - Which names computers get, and which of them is displaced.
@@ -111,4 +116,4 @@ What feeds these rules is only tested: recording when turns begin, when players 
 Indexes and arithmetic that the compiler can't prove safe are checked at run time.
 
 ## The code
-The rules are in src/standing.stet, debate.stet, stick.stet, hopes.stet and meeting.stet, and computer.stet chooses a computer's moves. village.stet seats the players and decides who is told what, in the words of view.stet and lore.stet. state.stet, talk.stet and timekeeper.stet connect that to the network and the clock.
+The rules are in src/standing.stet, debate.stet, stick.stet, hopes.stet and meeting.stet, and computer.stet chooses a computer's moves. village.stet seats the players and decides who is told what, in the words of view.stet and lore.stet. archive.stet keeps the latest results. state.stet, talk.stet and timekeeper.stet connect that to the network and the clock.

@@ -1,7 +1,8 @@
-// What all connections share: the villages, and an outbox for each client. A change runs on a
-// draft, so a command that's refused or panics leaves no trace.
+// What all connections share: the villages, their latest results, and an outbox for each client. A
+// change runs on a draft, so a command that's refused or panics leaves no trace.
 import shared_state { KeyQueue, SharedState, Table, Tx, Visitor }
 import tasks
+import ./archive { Archive }
 import ./command { Command }
 import ./help
 import ./refusal { Refusal }
@@ -27,6 +28,7 @@ pub type State {
   clients: Table<ClientId, Client> = Table(),
   villages: Table<Text, Village> = Table(),
   empty_meetings: KeyQueue<Text> = KeyQueue(),  // beginning with the one that's been empty longest
+  archive: Archive = Archive(),
   clients_seen: Int = 0,
 }
 
@@ -34,6 +36,7 @@ fn State.visit_tables(edit self, edit visitor: Visitor) {
   @clients.visit(edit visitor)
   @villages.visit(edit visitor)
   @empty_meetings.visit(edit visitor)
+  @archive.visit_tables(edit visitor)
 }
 
 pub fn new(time_limits: TimeLimits) -> SharedState<State> {
@@ -104,6 +107,7 @@ pub fn State.run(edit self, edit tx: Tx, client: ClientId, order: Command) fails
     :act(action) => {
       home = @home_of(client) else fail Refusal.not_seated
       @villages.at_to_edit(home).act(client, action)
+      if action is :start { @archive.withdraw(@villages.at(home).keys()) }
     }
   }
 
@@ -129,6 +133,10 @@ fn State.note_line(edit self, client: ClientId) {
 
 fn State.rejoin(edit self, edit tx: Tx, client: ClientId, home: Str, key: Str) {
   if @is_seated(client) { fail Refusal.already_seated }
+  if @archive.find(home, key, Clock.monotonic(), @time_limits.keep) is some(results) {
+    @tell(edit tx, client, results.text)
+  }
+
   edit place = @villages.get_to_edit(home) else return @dismiss(edit tx, client, wrong_key)
   match place.rejoin(client, key, Clock.monotonic()) {
     :wrong_key => return @dismiss(edit tx, client, wrong_key)
@@ -164,9 +172,11 @@ fn State.home_of(self, client: ClientId) -> Text? { @clients.get(client)?.villag
 
 pub fn State.is_seated(self, client: ClientId) -> Bool { @home_of(client) is not none }
 
+// Passes on what a village has said, which includes the results of a meeting that has ended.
 fn State.deliver_mail(edit self, edit tx: Tx, home: Str) {
   mail = @villages.at_to_edit(home).take_mail()
   for letter in mail { @tell(edit tx, letter.to, letter.text) }
+  if @villages.at_to_edit(home).take_results() is some(results) { @archive.add(results) }
 }
 
 fn State.tell(edit self, edit tx: Tx, client: ClientId, text: Str) {

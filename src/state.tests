@@ -79,8 +79,9 @@ data Person { client: ClientId? = none, heard: Text = "", has_quit: Bool = false
 type World { state: State = State { time_limits }, tx: Tx = Tx.for_test(), people: List<Person> }
 
 const scores_heading = "== The village has decided =="
+const last_pass = " lays down the stick."  // Unlike the scores, this isn't shown again on a return.
 
-fn World.is_over(self) -> Bool { @people.any(person => person.heard.contains(scores_heading)) }
+fn World.is_over(self) -> Bool { @people.any(person => person.heard.contains(last_pass)) }
 
 fn World.hang_up(edit self, person: Size) {
   if @people[person].client.take() is some(client) { @state.disconnect(edit @tx, client) }
@@ -513,7 +514,7 @@ fn Silences.wait(edit self, edit world: World, seconds: Int) {
 // Expects just those who have been silent for too long to have been told so, and to have no seat.
 fn Silences.check(edit self, edit world: World) {
   if world.is_over() {
-    for edit person in world.people { person.heard = person.heard.replace(scores_heading, "") }
+    for edit person in world.people { person.heard = person.heard.replace(last_pass, "") }
     self = Silences { by_person: @by_person.map(silence => silence.map(_ => 0)) }
   }
 

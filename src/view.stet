@@ -177,6 +177,6 @@ pub fn Game.results(self, titles: [Text]) -> Text {
     ""
   }
 
-  lines.push("{@names[placings[0].seat]} wins{tie}! To meet again, type: start")
+  lines.push("{@names[placings[0].seat]} wins{tie}!")
   lines.join("\n")
 }

@@ -67,7 +67,7 @@ test "the results reveal everyone's hopes" {
       Bob  12  A stands +5       B fallen (6)      C deadlocked (3)  D stands +7
       Di    7  A deadlocked (3)  B stands +7       C stands (5)      D fallen (6)
       Cy    5  A fallen (6)      B deadlocked (3)  C stands (7)      D stands +5
-    Ann wins! To meet again, type: start
+    Ann wins!
     """
 }
 

@@ -3,6 +3,7 @@ import codec
 import random
 import rate_limit { Bucket, BucketLimit }
 import sha256
+import ./archive { Results }
 import ./command { Action }
 import ./computer
 import ./debate { Argument }
@@ -76,6 +77,7 @@ pub type Village {
   play_news_size: Size = 0,  // for the latest card
   has_undone: Bool = false,  // in this turn
   mail: List<Letter> = [],
+  results: Results? = none,  // of a meeting that has just ended
 }
   // A meeting that's over is put away at once, so it never blocks the next.
   claim if @game is some(game) { game.meeting.phase is not :over }
@@ -237,6 +239,9 @@ fn Villager.time_away(self, now: MonotonicTime) -> Duration? {
 
 // Returns what the village has said since the last call.
 pub fn Village.take_mail(edit self) -> List<Letter> { replace(edit @mail, []) }
+
+// Returns the results of a meeting that has ended since the last call.
+pub fn Village.take_results(edit self) -> Results? { @results.take() }
 
 pub fn Village.join(edit self, client: ClientId, name: Str) {
   // Nobody joins a meeting, or takes a seat in it by giving its owner's name.
@@ -633,15 +638,26 @@ fn Village.pass(edit self, seat: Size, next: Size?) {
     succeeds
   }
 
+  // Only the end of a meeting gives results, which are for the keys of just those who sat in it.
+  claim if succeeds and @game is none {
+    @results is some(results) and results.village == @name and every key: Text {
+      results.keys.has(key) == any villager in old @villagers { villager.key == key }
+    }
+  } else {
+    @results == old @results
+  }
+
   @current().meeting.pass(seat, next)
   @first_quit = none
   @has_undone = false
   game = @current()
   if game.meeting.phase is :over {
-    ending = "{game.names[seat]} lays down the stick.\n{game.results(titles(@villagers))}"
+    text = game.results(titles(@villagers))
+    ending = "{game.names[seat]} lays down the stick.\n{text} To meet again, type: start"
     @game = none
     @turn_began = none
     @last_meeting_ended = Clock.monotonic()
+    @results = Results { village: @name, keys: @keys(), ended: @last_meeting_ended, text }
     @announce(ending)
     @free_empty_seats()
     return
@@ -766,6 +782,8 @@ fn Village.end_overdue_turn(edit self) {
 }
 
 fn Village.names(self) -> List<Text> { @villagers.map(villager => villager.name) }
+
+pub fn Village.keys(self) -> List<Text> { @villagers.filter_map(villager => villager.key) }
 
 fn titles(villagers: [Villager]) -> List<Text> { villagers.map(villager => villager.title()) }
 
