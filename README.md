@@ -11,13 +11,13 @@ A player who's cut off in a meeting comes back with the `rejoin` line that `join
 
 For as long as `--keep` after a meeting ends, the `rejoin` line of anyone who sat in it first shows its decisions, scores and winner. Then they get their seat if they still have one, and otherwise the usual refusal. That holds even if they quit or the village has been forgotten, until their key is in another meeting. Only the latest 1,000 meetings' results are kept.
 
-A player whose network goes dead counts as cut off within 60 seconds. It takes about 25, or up to about 50 if they're first sent something partway through. An outage of ten seconds or less costs nothing, and nobody has to type or be sent anything to stay connected in a meeting. These times are for a server on Linux. If a connection is being read slowly and is sent nothing, its end is noticed only once the lines that it had sent have been read.
+A player whose network goes dead counts as cut off within 60 seconds. It takes about 25, or up to about 50 if they're first sent something partway through. An outage of ten seconds or less costs nothing, and nobody has to type or be sent anything to stay connected in a meeting. These times are for a server on Linux.
 
 Outside a meeting, a seated player who sends no line for 30 minutes, or as `--idle` says, is disconnected, which frees their seat. A blank line is enough to keep it. Each of the three times has to be at least 1s.
 
-A connection may send 32 lines at once, and then one a second. Past that it's read more slowly, taking turns with all the others that are past it, but none of its lines is lost or reordered. So a flood of lines doesn't hold up other villages.
+A connection may send 32 lines at once, and then one a second. Past that it's read more slowly, taking turns with all the others that are past it, but none of its lines is lost or reordered. So a flood of lines doesn't hold up other villages. While many are flooding, such a connection may be sent nothing, and its end may go unnoticed, until the lines that it has sent have been read.
 
-One limit remains, which is that one core plans every computer's turn. On the machine where this was measured, a computer still moved within three seconds after 8,000 meetings with computers had begun at once. With 8,000 meetings of seven computers being played to the end, it took up to six, and time limits wait for the same work.
+The limit that remains for other villages is that one core plans every computer's turn. On the machine where this was measured, a computer still moved within three seconds after 8,000 meetings with computers had begun at once. With 8,000 meetings of seven computers being played to the end, it took up to six, and time limits wait for the same work.
 
 ## The game
 There are four proposals, A to D. You secretly hope that two will stand, one will fall and one will be deadlocked. Those hopes are worth 7, 6, 5 and 3 points, in a random order that's drawn for you alone, so a deadlock may be worth 7 to you and 3 to someone else. Your board shows your points, and the final scores show everyone's.

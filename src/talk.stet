@@ -53,7 +53,6 @@ pub fn handle_connection(edit connection: listener.Connection) {
   claim never uses network except [
     listener.Connection.read_line_or,
     listener.Connection.send,
-    listener.Connection.flush,
     Sockets.set_option,
   ]
 
@@ -72,9 +71,9 @@ pub fn handle_connection(edit connection: listener.Connection) {
 
     if next_line(edit connection, visit.client, edit is_overlong) is some(line) {
       run_line(visit.client, line) catch reason { refuse(visit.client, reason) }
-      give_way(edit connection, edit pace)
+      give_way(edit pace)
     } else if is_overlong {
-      give_way(edit connection, edit pace)
+      give_way(edit pace)
     }
   }
 }
@@ -87,10 +86,10 @@ fn watch_for_dead_network(socket: net.Conn) {
   }
 }
 
-// Lets the others go first, if this connection has been sending faster than anyone types.
-fn give_way(edit connection: listener.Connection, edit pace: Bucket) {
+// Lets the others go first, if this connection has been sending faster than anyone types. It
+// doesn't flush first, since writing to a client that has hung up would lose the rest of its lines.
+fn give_way(edit pace: Bucket) {
   if pace.try_take(paste_limit, Clock.monotonic()) is :allowed { return }
-  connection.flush()
   semaphore.with_permit(SlowLane, () => { _ = tasks.sleep(0s) }) catch _ {
     fail listener.EndReason.draining  // Only a shutdown cancels a connection's task.
   }

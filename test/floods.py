@@ -5,7 +5,7 @@ import random
 import resource
 import socket
 
-from harness import Player, run, seat_four, skip, timed
+from harness import Player, meet, run, seat_four, skip, timed
 
 FILES_NEEDED = 12_000  # The server keeps a quarter of its files in reserve.
 
@@ -63,17 +63,23 @@ def check_flood(title, texts):
         paste = await timed(pasted_lines(onlooker))
         print(f"{title}: twenty pasted lines took {paste:.2f} s")
         assert paste <= 1
-
-        # Someone in the slow lane is answered as their lines are read, and not after the last.
-        onlooker.send("\n" * 20 + "who" + "\n" * 5000)
-        await onlooker.read_to("^In Quiet", within=10)
         for connection in connections:
             connection.close()
 
     run(check, "--turn", "5s")
 
 
+async def check_hang_up(port):
+    """A long paste is read to its last line, even if its sender doesn't stay for the replies."""
+    ann, bob, _, _ = await meet(port, "Hasty", "Ann")
+    await bob.ask("say bye", "Bob says: bye")
+    bob.send("who\n" * 100 + "quit")
+    bob.writer.close()
+    assert "A computer stands in for Bob." in await ann.read_to("Bob leaves")
+
+
 def main():
+    run(check_hang_up)
     _, most_files = resource.getrlimit(resource.RLIMIT_NOFILE)
     if 0 <= most_files < FILES_NEEDED:
         return skip(f"it needs {FILES_NEEDED} open files")
