@@ -17,7 +17,7 @@ Outside a meeting, a seated player who sends no line for 30 minutes, or as `--id
 
 A connection may send 32 lines at once, and then one a second. Past that it's read more slowly, taking turns with all the others that are past it, but none of its lines is lost or reordered. So a flood of lines doesn't hold up other villages. While many are flooding, such a connection may be sent nothing, and its end may go unnoticed, until the lines that it has sent have been read.
 
-The limit that remains for other villages is that one core plans every computer's turn. On the machine where this was measured, a computer still moved within three seconds after 8,000 meetings with computers had begun at once. With 8,000 meetings of seven computers being played to the end, it took up to six, and time limits wait for the same work.
+The limit that remains for other villages is that one core plans every computer's turn. On the machine where this was measured, a computer still moved within three seconds after 8,000 meetings with computers had begun at once. With 8,000 meetings of seven computers being played to the end, it took up to six, and time limits wait for the same work. A reply can wait for some of it too, which was about half a second then, and a tenth with 500 meetings.
 
 ## The game
 There are four proposals, A to D. You secretly hope that two will stand, one will fall and one will be deadlocked. Those hopes are worth 7, 6, 5 and 3 points, in a random order that's drawn for you alone, so a deadlock may be worth 7 to you and 3 to someone else. Your board shows your points, and the final scores show everyone's.
@@ -94,7 +94,7 @@ What feeds these rules is only tested: recording when turns begin, when players 
 - A computer reads no hopes but those of the seat that it plays, with the same trust in src/hopes.stet as above.
 - Its card and its pass are always legal, and it never takes back a card.
 - It chooses a card exactly when one would raise its score, and no legal card would raise it more. Its choice among equal cards, and of who gets the stick, is only tested.
-- It plays the card that it chose before it passes, even on a meeting's last turn. That the scores then count that card is only tested.
+- The card that it chose is on the board when it passes, even on a meeting's last turn. That the scores then count that card is only tested.
 - When the clock is checked, a computer moves exactly if the holder is a computer or has quit, somebody is connected, and it has waited a second. It never runs out of time. Coming back, or a second `quit` in the same turn, doesn't restart its wait. This rests on the same records of turns and quits as above.
 - Between meetings, a village refuses a join only for a name that's taken or a table full of people. A refused join displaces nobody, and neither `join` nor `dismiss` unseats a person.
 - A village with only computers is due to be forgotten, and no key opens a computer's seat.
