@@ -851,16 +851,11 @@ const no_seat = "! No seat is being kept for that key.\n"
 // less the prompt, and the line that would bring each player back.
 fn end_without_ann() -> (Text, Map<Text, Text>) {
   tickets = seat_four()
-
-  // Whoever opens, the first round doesn't end with Ann, so she can open the others.
-  turns = open_meeting() + four + four + four
-  for turn in 0..15 { _ = send(turns[turn], "pass {turns[turn + 1]}") }
+  reach_last_turn()
   close("Ann")
-  ending = send("Di", "play evidence A\npass").cut_text("Di lays down the stick.\n").1
-    else panic("Di spoke last")
-  results = ending.strip_suffix(" To meet again, type: start\n") else panic("the table is prompted")
+  results = results_in(send("Di", "play evidence A\npass"))
   expect results.starts_with("== The village has decided ==") and results.contains("fallen      A.")
-  ("{results}\n", tickets)
+  (results, tickets)
 }
 
 // Sends a line on a new connection, which the server has to close, and returns the answer.
@@ -911,4 +906,103 @@ test "a player who still has a seat is shown the results too, until their next m
     expect send("Bob later", tickets["Bob"]) == "{board}You have Bob's seat again.\n"
     expect last_answer(tickets["Ann"]) == results + no_seat
   })
+}
+
+test "some commands ignore extra words, and a name is looked up before the meeting is"
+    with scenarios {
+  with_server(() => {
+    _ = send("Ann", "join ann oak")
+    help = send("Ann", "help")
+    expect send("Ann", "?") == help and send("Ann", "help me") == help
+    expect send("Ann", "who is here") == "In Oak: Ann.\n"
+    expect send("Ann", "start now")
+      == "! That isn't a command. Type `help`, or to talk: say WORDS\n"
+    for line in ["board", "pass", "pass Ann"] {
+      expect send("Ann", line) == "! No meeting is under way. To open one, type: start\n"
+    }
+
+    expect send("Ann", "pass Zed") == "! Nobody here has that name.\n"
+  })
+}
+
+test "the stick can be passed to a player named To, who is told how long they have" with scenarios {
+  with_options("--turn 90s", () => {
+    names: List<Text> = ["Ann", "Bob", "Cy", "To"]
+    for name in names { _ = send(name, "join {name}") }
+    _ = send("Ann", "start")
+
+    // Whoever opens, the first round doesn't end with Ann, so she can open the second.
+    opener = names.filter(name => send(name, "board").contains("> You hold the stick."))
+    turns = opener + names.filter(name => not opener.has(name)) + names
+    for turn in 0..4 { _ = send(turns[turn], "pass {turns[turn + 1]}") }
+    expect send("Ann", "pass to").ends_with("Ann hands the stick to To.\n")
+    for name in ["Bob", "Cy"] {
+      expect receive(name).ends_with("Ann hands the stick to To.\n")
+    }
+
+    news = receive("To")
+    expect news.contains("Ann hands the stick to To.\n") and news.ends_with("\n> You have 90s.\n")
+  })
+}
+
+// Passes the stick around the four, until Di has the last turn.
+fn reach_last_turn() {
+  // Whoever opens, the first round doesn't end with Ann, so she can open the others.
+  turns = open_meeting() + four + four + four
+  for turn in 0..15 { _ = send(turns[turn], "pass {turns[turn + 1]}") }
+}
+
+test "the last pass closes the meeting if it names any villager, and not if it names a stranger"
+    with scenarios {
+  with_server(() => {
+    reach_last_turn()
+    expect_refusal("Di", "pass Zed", "Nobody here has that name.")
+    ending = send("Di", "pass {each("Ann", "Di")}")
+    expect ending.starts_with("Di lays down the stick.\n== The village has decided ==")
+    expect ending.contains("The scores") and receive("Ann") == ending
+  })
+}
+
+test "a person who displaces a computer has all their breath, whatever the others have left"
+    with scenarios {
+  with_server(() => {
+    expect not send("Ann", "join ann{"\ninvite".repeat(7)}").contains("type: start")
+    speeches = ["say hello"; 11].join("\n")
+    refusal = "! Catch your breath before you say more.\n"
+    expect send("Ann", speeches) == "Ann says: hello\n".repeat(10) + refusal
+
+    reply = send("Bob", "join bob\n{speeches}")
+    expect reply.contains("Ivy leaves.\nBob joins")
+    expect reply.ends_with("type: start\n{"Bob says: hello\n".repeat(10)}{refusal}")
+    expect receive("Ann").count("Bob says: hello\n") == 10
+  })
+}
+
+test "results still name a computer that has since been dismissed, and need the exact key"
+    with scenarios {
+  with_options("--turn 1s --idle 3s", () => {
+    ticket = send("Ann", "join ann oak{"\ninvite".repeat(3)}")
+        .lines()
+        .first_where(line => line.starts_with("  rejoin"))
+      else panic("no key")
+    heard = scenarios
+      .write_bytes_until("Ann", "start\n", 40s, reply => reply.bytes().contains(" wins"))
+      .bytes()
+      .utf8_lossy()
+    results = results_in(heard)
+    expect results.contains("\n  Alder (computer)  ")
+    expect send("Ann", "dismiss Alder") == "Alder leaves.\n"
+    wait(5s)
+    expect receive("Ann") == "! You were silent for too long.\n"
+
+    expect last_answer(ticket.replace("Oak", "OAK")) == results + no_seat
+    expect last_answer(ticket.upper_ascii()) == no_seat
+  })
+}
+
+// Returns the results that end this text, less the prompt.
+fn results_in(heard: Str) -> Text {
+  ending = heard.cut_text(" lays down the stick.\n").1 else panic("the meeting has ended")
+  results = ending.strip_suffix(" To meet again, type: start\n") else panic("the table is prompted")
+  "{results}\n"
 }

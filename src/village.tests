@@ -440,3 +440,24 @@ test "a stand-in does too, for a player who would have scored less by passing" {
   expect news.contains("Di plays bargain against 3, unless C") == has_quit
   expect score_in(news, "Di") == if has_quit { 21 } else { 15 }
 }
+
+test "the limit on undo lasts into the next meeting, where a turn's first is still let through" {
+  var village = table_with_di()
+  for turn in 3..15 {
+    village.act(ClientId(turn % 4), :pass(village.names()[(turn + 1) % 4]))
+  }
+
+  loop {
+    village.enter(di, ["play evidence A", "undo"]) catch :undoing_too_fast { break }
+  }
+
+  village.enter(di, ["pass", "start"])
+  opener = ClientId(village.current().meeting.stick.holder())
+  speech = "play evidence A {"x".repeat(490)}"
+  village.enter(opener, [speech, "undo"])
+  expect village.news_for(ann).contains(" takes back argument 1.")
+  village.enter(opener, [speech])
+  expect village.act(opener, :undo) fails :undoing_too_fast
+  expect Refusal.undoing_too_fast.message
+    == "You're taking back cards too fast. Wait a moment, then type: undo"
+}
