@@ -12,6 +12,7 @@ import ./lore
 import ./meeting { Meeting }
 import ./refusal { Refusal }
 import ./stick { max_villagers, min_villagers }
+import ./turn { Turn }
 import ./view { Game }
 
 // How long the stick waits for a holder who isn't connected.
@@ -62,30 +63,27 @@ type Villager {
   // No key opens a computer's seat, and no person's seat becomes a computer's.
   claim (@key is none) == (@presence is :computer)
 
+// A meeting that's under way.
+data Sitting { game: Game, turn: Turn }
+
 pub type Village {
   name: Text,
   time_limits: TimeLimits,
   villagers: List<Villager> = [],  // by seat
-  game: Game? = none,
-  turn_began: MonotonicTime? = none,
-  first_quit: MonotonicTime? = none,  // by the holder, in this turn
+  sitting: Sitting? = none,        // none between meetings
   last_meeting_ended: MonotonicTime = MonotonicTime.distant_past(),
   spare_breath: List<Bucket> = [],  // from the seats that were given up
   door: Bucket,
   has_untold_news: Bool = false,  // whether someone came or went without being announced
   undo_news: Bucket,
-  play_news_size: Size = 0,  // for the latest card
-  has_undone: Bool = false,  // in this turn
   mail: List<Letter> = [],
   results: Results? = none,  // of a meeting that has just ended
 }
   // A meeting that's over is put away at once, so it never blocks the next.
-  claim if @game is some(game) { game.meeting.phase is not :over }
+  claim if @sitting?.game.meeting is some(meeting) { meeting.phase is not :over }
 
-  // Throughout a meeting, its clock is running and each of its seats has a villager.
-  claim if @game is some(game) {
-    @turn_began is not none and @villagers.size == game.meeting.stick.headcount
-  }
+  // Throughout a meeting, each of its seats has a villager.
+  claim if @sitting?.game.meeting is some(meeting) { @villagers.size == meeting.stick.headcount }
 
 // Whether each seat still has the same name and key.
 spec fn Village.keeps_seats_of(self, before: Village) -> Bool {
@@ -103,8 +101,8 @@ spec fn Village.keeps_people_of(self, before: Village) -> Bool {
 
 // Whether everyone is where they were, unless a meeting has ended or hadn't begun.
 spec fn Village.keeps_meeting_seated_as(self, before: Village) -> Bool {
-  @game is none
-    or before.game is none
+  @sitting is none
+    or before.sitting is none
     or (@keeps_seats_of(before) and every seat, villager in @villagers {
       villager.presence == before.villagers[seat].presence
     })
@@ -112,14 +110,12 @@ spec fn Village.keeps_meeting_seated_as(self, before: Village) -> Bool {
 
 // Whether the meeting, and the time that its holder has left, are as they were.
 spec fn Village.is_same_turn_as(self, before: Village) -> Bool {
-  identical(@game, before.game)
-    and @turn_began == before.turn_began
-    and @first_quit == before.first_quit
+  identical(@sitting, before.sitting)
 }
 
 // Whether the next turn has begun, with the same debate, or else the last one has ended.
 spec fn Village.is_a_turn_after(self, before: Village) -> Bool {
-  before.game is some(earlier) and match @game {
+  before.sitting?.game is some(earlier) and match @sitting?.game {
     some(later) => later.meeting.turn_number() == earlier.meeting.turn_number() + 1
       and identical(later.meeting.debate, earlier.meeting.debate)
     none => earlier.meeting.is_last_turn()
@@ -128,7 +124,7 @@ spec fn Village.is_a_turn_after(self, before: Village) -> Bool {
 
 // Whether the next turn has begun as this plan has it, or else the last one has ended.
 spec fn Village.follows_plan(self, before: Village, plan: computer.Plan) -> Bool {
-  before.game is some(earlier) and match @game {
+  before.sitting?.game is some(earlier) and match @sitting?.game {
     some(later) => later.meeting.turn_number() == earlier.meeting.turn_number() + 1
       and plan.rivals.has(later.meeting.stick.holder())
       and @has_card_of(before, plan)
@@ -138,8 +134,8 @@ spec fn Village.follows_plan(self, before: Village, plan: computer.Plan) -> Bool
 
 // Whether the debate has gained just this plan's card, if it has one.
 spec fn Village.has_card_of(self, before: Village, plan: computer.Plan) -> Bool {
-  before.game is some(earlier)
-    and @game is some(later)
+  before.sitting?.game is some(earlier)
+    and @sitting?.game is some(later)
     and later.meeting.debate.arguments == match plan.card {
       some(card) => earlier.meeting.debate.arguments + [card]
       none => earlier.meeting.debate.arguments
@@ -148,22 +144,22 @@ spec fn Village.has_card_of(self, before: Village, plan: computer.Plan) -> Bool 
 
 // Whether a computer may move: it has the holder's seat or they quit, and somebody is connected.
 spec fn Village.is_computers_turn(self) -> Bool {
-  @game is some(game)
+  @sitting?.game is some(game)
     and @villagers.get(game.meeting.stick.holder())?.presence is some(:computer | :away(_, :quit))
     and any villager in @villagers { villager.presence is :here(_) }
 }
 
 // Whether the debate has gained just this argument, and the stick is where it was.
 spec fn Village.is_a_play_after(self, before: Village, argument: Argument) -> Bool {
-  before.game is some(earlier)
-    and @game is some(later)
+  before.sitting?.game is some(earlier)
+    and @sitting?.game is some(later)
     and later.meeting.debate.arguments == earlier.meeting.debate.arguments + [argument]
     and identical(later.meeting.stick, earlier.meeting.stick)
 }
 
 spec fn Village.is_an_undo_after(self, before: Village) -> Bool {
-  before.game is some(earlier)
-    and @game is some(later)
+  before.sitting?.game is some(earlier)
+    and @sitting?.game is some(later)
     and later.meeting.is_an_undo_after(earlier.meeting)
 }
 
@@ -182,11 +178,11 @@ spec fn Village.has_clocks_of(
   before: Village,
   then: MonotonicTime,
 ) -> Bool {
-  (if before.turn_began is some(began) and began <= then {
-    @turn_began is some(moved) and now - moved == then - began
+  (if before.sitting?.turn.began is some(began) and began <= then {
+    @sitting?.turn.began is some(moved) and now - moved == then - began
   })
-    and (if before.first_quit is some(quit) and quit <= then {
-      @first_quit is some(moved) and now - moved == then - quit
+    and (if before.sitting?.turn.first_quit is some(quit) and quit <= then {
+      @sitting?.turn.first_quit is some(moved) and now - moved == then - quit
     })
     and @villagers.size == before.villagers.size
     and every seat, villager in @villagers {
@@ -245,10 +241,10 @@ pub fn Village.take_results(edit self) -> Results? { @results.take() }
 
 pub fn Village.join(edit self, client: ClientId, name: Str) {
   // Nobody joins a meeting, or takes a seat in it by giving its owner's name.
-  claim if old @game is not none { fails }
+  claim if old @sitting is not none { fails }
 
   // Between meetings, only a name that's taken or a table full of people keeps a person out.
-  claim if old @game is none {
+  claim if old @sitting is none {
     fails
       == (any villager in old @villagers { villager.name == name }
         or (old @villagers.size >= 8
@@ -259,7 +255,7 @@ pub fn Village.join(edit self, client: ClientId, name: Str) {
   claim if fails { identical(self, old self) }
   claim @keeps_people_of(old self)
 
-  if @game is not none { fail Refusal.doors_closed }
+  if @sitting is not none { fail Refusal.doors_closed }
   if @names().has(name) { fail Refusal.name_taken }
   displaced = @make_room()
 
@@ -278,7 +274,7 @@ pub fn Village.join(edit self, client: ClientId, name: Str) {
 
 // If the village is full, this removes its most recently invited computer, and returns its name.
 fn Village.make_room(edit self) -> Text? {
-  proved require @game is none
+  proved require @sitting is none
 
   if @villagers.size < max_villagers { return none }
   seat = @villagers.find_last_where(villager => villager.presence is :computer)
@@ -287,7 +283,7 @@ fn Village.make_room(edit self) -> Text? {
 }
 
 fn Village.invite(edit self, host: Size, chosen_name: Text?) {
-  if @game is not none { fail Refusal.seats_fixed }
+  if @sitting is not none { fail Refusal.seats_fixed }
 
   // There's a name for each seat.
   name = chosen_name
@@ -306,7 +302,7 @@ fn Village.invite(edit self, host: Size, chosen_name: Text?) {
 fn Village.dismiss(edit self, client: ClientId, name: Str) {
   claim @keeps_people_of(old self)
 
-  if @game is not none { fail Refusal.seats_fixed }
+  if @sitting is not none { fail Refusal.seats_fixed }
   seat = @names().find(name) else fail Refusal.no_such_villager
   if @villagers[seat].presence is not :computer { fail Refusal.not_a_computer }
 
@@ -334,7 +330,7 @@ pub fn Village.rejoin(edit self, client: ClientId, key: Str, now: MonotonicTime)
   }
 
   // The hopes, cards and debate are as they were left.
-  claim identical(@game, old @game)
+  claim identical(@sitting?.game, old @sitting?.game)
 
   // If anyone was connected the clocks run on, and otherwise they go on from where they stopped.
   claim if any villager in old @villagers { villager.presence is :here(_) } {
@@ -354,7 +350,7 @@ pub fn Village.rejoin(edit self, client: ClientId, key: Str, now: MonotonicTime)
   ) else return :wrong_key
   if @is_deserted() { @resume_clocks(now) }
   before = replace(edit @villagers[seat].presence, :here(client))
-  if @game is not none { @show_board(seat) }
+  if @sitting is not none { @show_board(seat) }
 
   if before is :here(previous) {
     @tell(seat, "You have {@villagers[seat].name}'s seat again.")
@@ -370,8 +366,7 @@ pub fn Village.rejoin(edit self, client: ClientId, key: Str, now: MonotonicTime)
 fn Village.resume_clocks(edit self, now: MonotonicTime) {
   pause =
     @villagers.filter_map(villager => villager.time_away(now)).min() else panic("someone left last")
-  @turn_began = @turn_began.map(began => began + pause)
-  @first_quit = @first_quit.map(time => time + pause)
+  if edit @sitting is some(sitting) { sitting.turn.resume_after(pause) }
   for edit villager in @villagers {
     if villager.presence is :away(since, how) { villager.presence = :away(since + pause, how) }
   }
@@ -379,36 +374,35 @@ fn Village.resume_clocks(edit self, now: MonotonicTime) {
 
 pub fn Village.leave(edit self, client: ClientId, how: Departure) {
   // A seat is kept for someone who leaves during a meeting, and nobody else is affected.
-  claim if old @game is not none {
+  claim if old @sitting is not none {
     @keeps_seats_of(old self) and every seat, before in old @villagers {
       before.presence == :here(client) or @villagers[seat].presence == before.presence
     }
   }
 
   // Their own seat is marked as empty, so the stick doesn't wait long for them.
-  claim if old @game is not none {
+  claim if old @sitting is not none {
     any seat, before in old @villagers {
       before.presence == :here(client) and @villagers[seat].presence is :away(_, way) and way == how
     }
   }
 
   // No clock is restarted, not even a stand-in's.
-  claim identical(@game, old @game) and @turn_began == old @turn_began
-  claim if old @first_quit is not none { @first_quit == old @first_quit }
+  claim identical(@sitting?.game, old @sitting?.game)
+    and @sitting?.turn.began == old @sitting?.turn.began
+  claim if old @sitting?.turn.first_quit is some(quit) { @sitting?.turn.first_quit == quit }
 
   seat = @seat_of(client)
   now = Clock.monotonic()
   @villagers[seat].presence = :away(now, how)
   var news = "{@villagers[seat].name} leaves."
-  if how is :quit and @game is some(game) {
+  if how is :quit and edit @sitting is some(sitting) {
     news.add(" {stand_in_news(@villagers[seat].name)}")
-
-    // If each quit began the wait again, a holder could keep the stick by coming and going.
-    if seat == game.meeting.stick.holder() and @first_quit is none { @first_quit = now }
+    if seat == sitting.game.meeting.stick.holder() { sitting.turn.note_quit(now) }
   }
 
   @report_door(seat, news)
-  if @game is none { @free_empty_seats() }
+  if @sitting is none { @free_empty_seats() }
 }
 
 fn stand_in_news(names: Str) -> Text { "A computer stands in for {names}." }
@@ -435,7 +429,7 @@ fn Village.here_now(self) -> Text {
 }
 
 fn Village.free_empty_seats(edit self) {
-  proved require @game is none
+  proved require @sitting is none
 
   for villager in @villagers {
     if villager.presence is :away(_, _) { @spare_breath.push(villager.breath) }
@@ -454,8 +448,8 @@ pub fn Village.note_line(edit self, client: ClientId, now: MonotonicTime) {
 // Returns those who have been silent for too long to keep their seats.
 pub fn Village.idlers(self, now: MonotonicTime) -> List<ClientId> {
   // Nobody is dropped for silence during a meeting.
-  claim if @game is not none { result.is_empty() }
-  claim if @game is none {
+  claim if @sitting is not none { result.is_empty() }
+  claim if @sitting is none {
     every client: ClientId {
       result.has(client) == any villager in @villagers {
         villager.presence == :here(client)
@@ -475,7 +469,7 @@ pub fn Village.idlers(self, now: MonotonicTime) -> List<ClientId> {
 }
 
 fn Village.is_idle(self, villager: Villager, now: MonotonicTime) -> Bool {
-  @game is none
+  @sitting is none
     and villager.presence is not :computer
     and now - max(villager.last_line, @last_meeting_ended) >= @time_limits.idle
 }
@@ -484,11 +478,13 @@ pub fn Village.act(edit self, client: ClientId, action: Action) {
   claim @keeps_meeting_seated_as(old self)
 
   // Nothing that the holder does but passing buys more time.
-  claim if old @game is not none and action is not :pass(_) { @turn_began == old @turn_began }
+  claim if old @sitting is not none and action is not :pass(_) {
+    @sitting?.turn.began == old @sitting?.turn.began
+  }
 
   // Only the connection in the holder's seat can play or take back a card, move the stick or
   // restart its clock.
-  claim if old @game is some(game)
+  claim if old @sitting?.game is some(game)
       and not ((old @villagers).get(game.meeting.stick.holder()) is some(holder)
         and holder.presence == :here(client)) {
     @is_same_turn_as(old self)
@@ -496,7 +492,7 @@ pub fn Village.act(edit self, client: ClientId, action: Action) {
 
   // Even the holder changes a meeting only by the card that they name, by taking it back, or by
   // passing.
-  claim if old @game is some(game) {
+  claim if old @sitting?.game is some(game) {
     match action {
       :play(tactic, target, _) if succeeds => @is_a_play_after(old self, Argument {
         speaker: game.meeting.stick.holder(),
@@ -510,7 +506,7 @@ pub fn Village.act(edit self, client: ClientId, action: Action) {
   }
 
   // The stick goes to the villager whose name was given.
-  claim if succeeds and action is :pass(some(name)) and @game is some(game) {
+  claim if succeeds and action is :pass(some(name)) and @sitting?.game is some(game) {
     @villagers.get(game.meeting.stick.holder()) is some(holder) and holder.name == name
   }
 
@@ -520,7 +516,7 @@ pub fn Village.act(edit self, client: ClientId, action: Action) {
     :dismiss(name) => @dismiss(client, name)
     :start => @start(seat)
     :board => {
-      if @game is none { fail Refusal.no_meeting }
+      if @sitting is none { fail Refusal.no_meeting }
       @show_board(seat)
     }
     :who => @tell(seat, @roll_call())
@@ -532,10 +528,12 @@ pub fn Village.act(edit self, client: ClientId, action: Action) {
   }
 }
 
-fn Village.current(self) -> edit Game fails Refusal { @game else fail Refusal.no_meeting }
+fn Village.game(self) -> edit Game fails Refusal { (@sitting else fail Refusal.no_meeting).game }
+
+fn Village.turn(self) -> edit Turn fails Refusal { (@sitting else fail Refusal.no_meeting).turn }
 
 fn Village.roll_call(self) -> Text {
-  game = @game else return "In {@name}: {titles(@villagers).join(", ")}."
+  game = @sitting?.game else return "In {@name}: {titles(@villagers).join(", ")}."
   game.roll_call(@villagers.map(each => if each.has_stand_in() {
     "{each.name} (stand-in)"
   } else {
@@ -557,7 +555,7 @@ fn Village.show_board(edit self, seat: Size) fails nothing {
     :away(_, _) | :computer => @mail == old @mail
   }
 
-  game = @game else panic("only a meeting has a board")
+  game = @sitting?.game else panic("only a meeting has a board")
   @tell(seat, game.situation(seat))
 }
 
@@ -570,22 +568,22 @@ fn Village.say(edit self, seat: Size, words: Str) {
 }
 
 fn Village.start(edit self, seat: Size) {
-  if @game is not none { fail Refusal.already_meeting }
+  if @sitting is not none { fail Refusal.already_meeting }
   if @villagers.size < min_villagers { fail Refusal.too_few }
 
   deal = Deal.draw(@villagers.size)
   var rng = random.new(Random.bytes(8).load_le64(0))
-  @game = Game {
+  game = Game {
     meeting: Meeting(deal, rng.below(@villagers.size)),
     names: @names(),
     agenda: lore.draw_agenda(edit rng),
   }
 
-  @turn_began = Clock.monotonic()
+  @sitting = Sitting { game, turn: Turn { began: Clock.monotonic() } }
   @announce(
     "{@villagers[seat].name} calls the meeting to order. Your secret hopes are in brackets."
   )
-  @announce(@current().round_heading())
+  @announce(@game().round_heading())
   for viewer in 0..@villagers.size { @show_board(viewer) }
   @tell_turn_limit()
 }
@@ -593,26 +591,25 @@ fn Village.start(edit self, seat: Size) {
 fn Village.play(edit self, argument: Argument, own_words: Text?) {
   claim if succeeds { @is_a_play_after(old self, argument) } else { @is_same_turn_as(old self) }
 
-  before = @current().meeting.debate.standings()
-  words =
-    own_words else lore.words_for(argument, @current().meeting.debate.arguments, @current().agenda)
-  @current().meeting.play(argument)
-  news = @current().latest_play(words, before)
-  @play_news_size = news.size
+  before = @game().meeting.debate.standings()
+  words = own_words else lore.words_for(argument, @game().meeting.debate.arguments, @game().agenda)
+  @game().meeting.play(argument)
+  news = @game().latest_play(words, before)
+  @turn().play_news_size = news.size
   @announce(news)
-  @tell(argument.speaker, @current().prompt())
+  @tell(argument.speaker, @game().prompt())
 }
 
 fn Village.undo(edit self, seat: Size) {
   claim if succeeds { @is_an_undo_after(old self) } else { @is_same_turn_as(old self) }
 
-  var undone = copy @current()
+  var undone = copy @game()
   undone.meeting.undo(seat)
-  news = undone.latest_undo(@current().meeting.debate.standings())
-  @pace_undo(@play_news_size + news.size)
-  @game = undone
+  news = undone.latest_undo(@game().meeting.debate.standings())
+  @pace_undo(@turn().play_news_size + news.size)
+  @game() = undone
   @announce(news)
-  @tell(seat, @current().prompt())
+  @tell(seat, @game().prompt())
 }
 
 fn Village.pace_undo(edit self, news_size: Int) fails Refusal {
@@ -621,17 +618,17 @@ fn Village.pace_undo(edit self, news_size: Int) fails Refusal {
   }
 
   // A slip can always be mended, whatever the earlier speakers did.
-  if decision is not :allowed and @has_undone { fail Refusal.undoing_too_fast }
-  @has_undone = true
+  if decision is not :allowed and @turn().has_undone { fail Refusal.undoing_too_fast }
+  @turn().has_undone = true
 }
 
 fn Village.pass(edit self, seat: Size, next: Size?) {
   claim if succeeds { @is_a_turn_after(old self) } else { @is_same_turn_as(old self) }
-  claim if succeeds and next is some(chosen) and @game is some(game) {
+  claim if succeeds and next is some(chosen) and @sitting?.game is some(game) {
     game.meeting.stick.holder() == chosen
   }
 
-  claim if old @game is some(game)
+  claim if old @sitting?.game is some(game)
       and seat == game.meeting.stick.holder()
       and next is some(chosen)
       and game.meeting.stick.is_open_to(chosen) {
@@ -639,7 +636,7 @@ fn Village.pass(edit self, seat: Size, next: Size?) {
   }
 
   // Only the end of a meeting gives results, which are for the keys of just those who sat in it.
-  claim if succeeds and @game is none {
+  claim if succeeds and @sitting is none {
     @results is some(results) and results.village == @name and every key: Text {
       results.keys.has(key) == any villager in old @villagers { villager.key == key }
     }
@@ -647,31 +644,37 @@ fn Village.pass(edit self, seat: Size, next: Size?) {
     @results == old @results
   }
 
-  @current().meeting.pass(seat, next)
-  @first_quit = none
-  @has_undone = false
-  game = @current()
-  if game.meeting.phase is :over {
-    text = game.results(titles(@villagers))
-    ending = "{game.names[seat]} lays down the stick.\n{text} To meet again, type: start"
-    @game = none
-    @turn_began = none
-    @last_meeting_ended = Clock.monotonic()
-    @results = Results { village: @name, keys: @keys(), ended: @last_meeting_ended, text }
-    @announce(ending)
-    @free_empty_seats()
-    return
+  @game().meeting.pass(seat, next)
+  if @game().meeting.phase is :over {
+    Sitting { game, .. } = @sitting.take() else panic("there was a meeting to pass in")
+    @close_meeting(game)
+  } else {
+    @begin_next_turn(seat)
   }
+}
 
-  @turn_began = Clock.monotonic()
-  @announce("{game.names[seat]} hands the stick to {game.holder_name()}.")
+fn Village.begin_next_turn(edit self, last_holder: Size) {
+  @turn() = Turn { began: Clock.monotonic() }
+  game = @game()
+  @announce("{game.names[last_holder]} hands the stick to {game.holder_name()}.")
   if game.meeting.stick.heard.size == 1 { @announce(game.round_heading()) }
   @show_board(game.meeting.stick.holder())
   @tell_turn_limit()
 }
 
+// Gives the results of a game that's over, and frees the seats of those who left during it.
+fn Village.close_meeting(edit self, game: Game) {
+  proved require @sitting is none and game.meeting.phase is :over
+
+  text = game.results(titles(@villagers))
+  @last_meeting_ended = Clock.monotonic()
+  @results = Results { village: @name, keys: @keys(), ended: @last_meeting_ended, text }
+  @announce("{game.holder_name()} lays down the stick.\n{text} To meet again, type: start")
+  @free_empty_seats()
+}
+
 fn Village.tell_turn_limit(edit self) {
-  @tell(@current().meeting.stick.holder(), "> You have {@time_limits.turn}.")
+  @tell(@game().meeting.stick.holder(), "> You have {@time_limits.turn}.")
 }
 
 pub fn Village.needs_tick(self, now: MonotonicTime) -> Bool {
@@ -702,7 +705,7 @@ pub fn Village.tick(edit self, now: MonotonicTime) {
   claim if (old self).is_overdue(now) {
     @is_a_turn_after(old self)
   } else if (old self).is_computer_due(now) {
-    old @game is some(game) and @follows_plan(old self, computer.plan_turn(game.meeting))
+    old @sitting?.game is some(game) and @follows_plan(old self, computer.plan_turn(game.meeting))
   } else {
     @is_same_turn_as(old self)
   }
@@ -718,13 +721,12 @@ pub fn Village.tick(edit self, now: MonotonicTime) {
 fn Village.is_computer_due(self, now: MonotonicTime) -> Bool {
   claim result
     == (@is_computers_turn()
-      and (@first_quit else @turn_began) is some(since)
-      and now - since >= 1s)
+      and @sitting?.turn is some(turn)
+      and now - (turn.first_quit else turn.began) >= 1s)
 
-  game = @game else return false
-  began = @turn_began else panic("the clock runs throughout a meeting")
+  Sitting { game, turn } = @sitting else return false
   @villagers[game.meeting.stick.holder()].is_played_by_computer()
-    and now - (@first_quit else began) >= computer_wait
+    and now - (turn.first_quit else turn.began) >= computer_wait
     and not @is_deserted()
 }
 
@@ -736,15 +738,17 @@ fn Village.take_computer_turn(edit self) {
   // A computer never moves for someone who's here or was cut off, or in an empty room.
   proved require @is_computers_turn()
   claim succeeds and @keeps_meeting_seated_as(old self)
-  claim old @game is some(game) and @follows_plan(old self, computer.plan_turn(game.meeting))
+  claim old @sitting?.game is some(game)
+    and @follows_plan(old self, computer.plan_turn(game.meeting))
 
   // Its card is on the board when it passes, even on the last turn, after which the board is gone.
   claim before Village.pass(passing, _, _) {
-    old @game is some(game) and passing.has_card_of(old self, computer.plan_turn(game.meeting))
+    old @sitting?.game is some(game)
+      and passing.has_card_of(old self, computer.plan_turn(game.meeting))
   }
 
-  holder = @current().meeting.stick.holder()
-  plan = computer.plan_turn(@current().meeting)
+  holder = @game().meeting.stick.holder()
+  plan = computer.plan_turn(@game().meeting)
   if plan.card is some(argument) { @play(argument, none) }
   @pass(holder, plan.rivals[Random.below(plan.rivals.size)])
 }
@@ -752,7 +756,7 @@ fn Village.take_computer_turn(edit self) {
 fn Village.is_overdue(self, now: MonotonicTime) -> Bool {
   // Nobody runs out of time in an empty room, and a computer never does. Otherwise nobody has
   // longer than the limit, and a holder who's connected has all of it.
-  claim if @game is some(game) and @turn_began is some(began) {
+  claim if @sitting?.game is some(game) and @sitting?.turn.began is some(began) {
     if @is_computers_turn() or every villager in @villagers { villager.presence is not :here(_) } {
       not result
     } else if now - began >= @time_limits.turn {
@@ -765,18 +769,17 @@ fn Village.is_overdue(self, now: MonotonicTime) -> Bool {
     }
   }
 
-  game = @game else return false
-  began = @turn_began else panic("the clock runs throughout a meeting")
+  Sitting { game, turn } = @sitting else return false
   holder = @villagers[game.meeting.stick.holder()]
   if @is_deserted() or holder.is_played_by_computer() { return false }
-  now - began >= @time_limits.turn
-    or (holder.presence is :away(since, _) and now - max(began, since) >= absence_limit)
+  now - turn.began >= @time_limits.turn
+    or (holder.presence is :away(since, _) and now - max(turn.began, since) >= absence_limit)
 }
 
 // Passes the stick at random, for a holder whose time is up.
 fn Village.end_overdue_turn(edit self) {
-  holder = @current().meeting.stick.holder()
-  candidates = @current().meeting.stick.candidates()
+  holder = @game().meeting.stick.holder()
+  candidates = @game().meeting.stick.candidates()
   @announce("{@villagers[holder].name} has run out of time.")
   @pass(holder, candidates[Random.below(candidates.size)])
 }

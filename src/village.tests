@@ -17,13 +17,13 @@ fn village_in_meeting(headcount: Headcount, seed: u64) -> Village {
 
 fn Village.begin(edit self, take chosen: Meeting) {
   var public_rng = random.new(0)
-  @game = Game { meeting: chosen, names: @names(), agenda: lore.draw_agenda(edit public_rng) }
-  @turn_began = Clock.monotonic()
+  game = Game { meeting: chosen, names: @names(), agenda: lore.draw_agenda(edit public_rng) }
+  @sitting = Sitting { game, turn: Turn { began: Clock.monotonic() } }
   _ = @take_mail()
 }
 
 fn Village.results_wanted_by(self, seat: Size) -> List<Standing> {
-  @current().meeting.deal.hopes_of(seat).map(hope => hope.wants)
+  @game().meeting.deal.hopes_of(seat).map(hope => hope.wants)
 }
 
 // Returns all that seat 0 learns from someone's action.
@@ -38,14 +38,14 @@ test "until the scores, what I'm told doesn't depend on the others' hopes" (
 ) {
   var one = village_in_meeting(headcount, 0), seed: u64 = 1
   var other = village_in_meeting(headcount, seed)
-  while one.current().meeting.deal.hopes_of(0) != other.current().meeting.deal.hopes_of(0)
+  while one.game().meeting.deal.hopes_of(0) != other.game().meeting.deal.hopes_of(0)
       or one.results_wanted_by(1) == other.results_wanted_by(1) {
     seed += 1
     other = village_in_meeting(headcount, seed)
   }
 
   for (tactic, target, next) in turns {
-    now = copy one.current().meeting
+    now = copy one.game().meeting
     holder = now.stick.holder()
     play = Action.play(tactic, Int(target) % now.debate.point_count(), "No!")
     expect one.overheard(holder, play) == other.overheard(holder, play)
@@ -60,7 +60,7 @@ test "until the scores, what I'm told doesn't depend on the others' hopes" (
     if now.is_last_turn() { break }
   }
 
-  expect one.game is none
+  expect one.sitting is none
 }
 
 fn village_of(names: [Str]) -> Village {
@@ -77,10 +77,10 @@ test "keys, hopes, the opener and who follows a time-out are all left to chance"
     village.act(ClientId(0), :start)
     village.tick(Clock.monotonic() + 3m)
     keys.add(village.villagers[0].key else panic("a person has a key"))
-    dealt = village.current().meeting.deal.hopes_of(0)
+    dealt = village.game().meeting.deal.hopes_of(0)
     wanted.add(dealt.map(hope => hope.wants))
     points.add(dealt.map(hope => hope.points))
-    orders.add(village.current().meeting.stick.heard)
+    orders.add(village.game().meeting.stick.heard)
   }
 
   expect keys.size == 500 and wanted.size == 12 and points.size == 24 and orders.size == 4 * 3
@@ -89,11 +89,11 @@ test "keys, hopes, the opener and who follows a time-out are all left to chance"
 test "the stick goes to the villager of exactly that name" {
   var village = village_of(["Anna", "Ann", "An", "Annabel"])
   village.act(ClientId(0), :start)
-  holder = village.current().meeting.stick.holder()
+  holder = village.game().meeting.stick.holder()
   chosen = (holder + each(1..4)) % 4
   expect village.act(ClientId(holder), :pass("A")) fails :no_such_villager
   village.act(ClientId(holder), :pass(village.names()[chosen]))
-  expect village.current().meeting.stick.holder() == chosen
+  expect village.game().meeting.stick.holder() == chosen
 }
 
 const ann = ClientId(0)
@@ -146,7 +146,7 @@ test "a computer that opens plays its best card, and passes to each of the other
   for _ in 0..1200 {
     var village = table_with_alder(Meeting(known_deal(), 3))
     expect village.wait(1s).starts_with("Alder plays quarrel against D")
-    counts.increment(village.current().holder_name())
+    counts.increment(village.game().holder_name())
   }
 
   // Each is expected 400 times, and this allows five standard deviations.
@@ -157,7 +157,7 @@ test "a computer waits a second, and then moves as a person would, whatever the 
   var village = table_with_alder(Meeting(known_deal(each(0..3)), 0))
   village.play_three_cards()
   expect village.wait(999ms) == ""
-  subject = village.current().agenda[0].subject
+  subject = village.game().agenda[0].subject
   expect village.wait(1ms) == """
     Alder plays bargain against 2, unless A: "I won't hear of it, unless we get {subject}."
       Argument 4 stands. 2 falls. B stands.
@@ -372,7 +372,7 @@ test "a stand-in plays afresh if its player took back their card, and never take
   if has_undone { village.enter(di, ["undo"]) }
   village.leave(di, :quit)
   expect village.wait(1s).contains("Di hands the stick")
-  expect village.current().meeting.debate.arguments
+  expect village.game().meeting.debate.arguments
     == [Argument { speaker: 3, tactic: :quarrel, target: if has_undone { 3 } else { 0 } }]
 }
 
@@ -385,7 +385,7 @@ test "forty cards can be tried at once, and past the limit the next holder can s
   }
 
   expect 40 <= count <= 50
-  expect village.take_mail().is_empty() and village.current().meeting.debate.arguments.size == 1
+  expect village.take_mail().is_empty() and village.game().meeting.debate.arguments.size == 1
   village.enter(ann, ["pass Bob"])
   speech = "play evidence 1 ".pad_end(512, 'x')
   village.enter(bob, [speech, "undo", speech])
@@ -452,7 +452,7 @@ test "the limit on undo lasts into the next meeting, where a turn's first is sti
   }
 
   village.enter(di, ["pass", "start"])
-  opener = ClientId(village.current().meeting.stick.holder())
+  opener = ClientId(village.game().meeting.stick.holder())
   speech = "play evidence A {"x".repeat(490)}"
   village.enter(opener, [speech, "undo"])
   expect village.news_for(ann).contains(" takes back argument 1.")
