@@ -6,6 +6,9 @@ const max_meetings = 1000
 // What the table saw when a meeting ended, and the keys of those who sat in it.
 pub data Results { village: Text, keys: List<Text>, ended: MonotonicTime, text: Text }
 
+// What the archive has to hear of a meeting.
+pub type Milestone = began(keys: List<Text>) | ended(Results)
+
 // Meetings are numbered as they end.
 pub type Archive {
   meetings: Table<Int, Results> = Table(),
@@ -30,7 +33,14 @@ pub fn Archive.visit_tables(edit self, edit visitor: Visitor) {
   @numbers_by_key.visit(edit visitor)
 }
 
-pub fn Archive.add(edit self, results: Results) {
+pub fn Archive.note(edit self, milestone: Milestone) {
+  match milestone {
+    :began(keys) => @withdraw(keys)
+    :ended(results) => @add(results)
+  }
+}
+
+fn Archive.add(edit self, results: Results) {
   @meetings_seen += 1
   @meetings.put(@meetings_seen, results)
   for key in results.keys {
@@ -55,7 +65,7 @@ fn Archive.remove(edit self, number: Int) {
 }
 
 // These keys have gone into another meeting, so they show nothing until that one ends.
-pub fn Archive.withdraw(edit self, keys: [Text]) {
+fn Archive.withdraw(edit self, keys: [Text]) {
   for key in keys { @numbers_by_key.remove(key) }
 }
 

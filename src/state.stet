@@ -5,8 +5,9 @@ import tasks
 import ./archive { Archive }
 import ./command { Command }
 import ./help
+import ./mail { ClientId }
 import ./refusal { Refusal }
-import ./village { ClientId, Departure, TimeLimits, Village }
+import ./village { Departure, TimeLimits, Village }
 
 pub const max_outbox_size = 64 << 10  // A client that falls further behind is disconnected.
 const max_empty_meetings = 1000
@@ -95,7 +96,7 @@ pub fn State.run(edit self, edit tx: Tx, client: ClientId, order: Command) fails
     :help => @tell(edit tx, client, help.commands)
     :rules => @tell(edit tx, client, help.rules)
     :quit => {
-      @dismiss(edit tx, client, "Farewell.")
+      @send_away(edit tx, client, "Farewell.")
       @leave_village(edit tx, client, :quit)
     }
     :join(name, home) => {
@@ -107,7 +108,6 @@ pub fn State.run(edit self, edit tx: Tx, client: ClientId, order: Command) fails
     :act(action) => {
       home = @home_of(client) else fail Refusal.not_seated
       @villages.at_to_edit(home).act(client, action)
-      if action is :start { @archive.withdraw(@villages.at(home).keys()) }
     }
   }
 
@@ -137,13 +137,13 @@ fn State.rejoin(edit self, edit tx: Tx, client: ClientId, home: Str, key: Str) {
     @tell(edit tx, client, results.text)
   }
 
-  edit place = @villages.get_to_edit(home) else return @dismiss(edit tx, client, wrong_key)
+  edit place = @villages.get_to_edit(home) else return @send_away(edit tx, client, wrong_key)
   match place.rejoin(client, key, Clock.monotonic()) {
-    :wrong_key => return @dismiss(edit tx, client, wrong_key)
+    :wrong_key => return @send_away(edit tx, client, wrong_key)
     :resumed => @empty_meetings.remove(home)
     :took_over(previous) => {
       @clients.at_to_edit(previous).village = none
-      @dismiss(edit tx, previous, "You have rejoined from somewhere else.")
+      @send_away(edit tx, previous, "You have rejoined from somewhere else.")
     }
   }
 
@@ -164,7 +164,7 @@ pub fn State.tick(edit self, edit tx: Tx, home: Str) {
 
   // Their seats are freed now, since a client that reads slowly can put off its connection's end.
   idlers = @villages.at(home).idlers(now)
-  for client in idlers { @dismiss(edit tx, client, too_silent) }
+  for client in idlers { @send_away(edit tx, client, too_silent) }
   for client in idlers { @leave_village(edit tx, client, :cut_off) }
 }
 
@@ -172,11 +172,10 @@ fn State.home_of(self, client: ClientId) -> Text? { @clients.get(client)?.villag
 
 pub fn State.is_seated(self, client: ClientId) -> Bool { @home_of(client) is not none }
 
-// Passes on what a village has said, which includes the results of a meeting that has ended.
 fn State.deliver_mail(edit self, edit tx: Tx, home: Str) {
   mail = @villages.at_to_edit(home).take_mail()
-  for letter in mail { @tell(edit tx, letter.to, letter.text) }
-  if @villages.at_to_edit(home).take_results() is some(results) { @archive.add(results) }
+  for letter in mail.letters { @tell(edit tx, letter.to, letter.text) }
+  for milestone in mail.milestones { @archive.note(milestone) }
 }
 
 fn State.tell(edit self, edit tx: Tx, client: ClientId, text: Str) {
@@ -189,7 +188,7 @@ fn State.tell(edit self, edit tx: Tx, client: ClientId, text: Str) {
 }
 
 // Ends a client's connection after one last message.
-fn State.dismiss(edit self, edit tx: Tx, client: ClientId, text: Str) {
+fn State.send_away(edit self, edit tx: Tx, client: ClientId, text: Str) {
   @tell(edit tx, client, text)
   @clients.at_to_edit(client).outbox.is_last = true
 }

@@ -7,9 +7,9 @@ import sockets { OptionValue, SocketOption, Sockets }
 import tasks
 import server/listener
 import ./command
+import ./mail { ClientId }
 import ./refusal { Refusal }
 import ./state { Shared }
-import ./village { ClientId }
 
 const max_line_size = 512
 

@@ -1,7 +1,8 @@
 // These tests run the real timekeeper beside villages that are set up by hand.
 import sim
 import ./command
-import ./village { ClientId, TimeLimits }
+import ./mail { ClientId }
+import ./village { TimeLimits }
 
 with Shared = state.new(TimeLimits { turn: 2s, keep: 5m, idle: 30m })
 

@@ -9,6 +9,7 @@ import ./computer
 import ./debate { Argument }
 import ./hopes { Deal }
 import ./lore
+import ./mail { ClientId, Letter, Mail }
 import ./meeting { Meeting }
 import ./refusal { Refusal }
 import ./stick { max_villagers, min_villagers }
@@ -34,12 +35,6 @@ const undo_limit = BucketLimit { n: 1 << 10, per: 1s, burst: 6 << 10 }
 const computer_names: List<Text> = [
   "Alder", "Birch", "Cedar", "Elm", "Fern", "Hazel", "Ivy", "Juniper",
 ]
-
-// Identifies one connection, and is never reused.
-pub type ClientId = distinct Int
-
-// Lines for one client, without the last line's ending.
-pub data Letter { to: ClientId, text: Text }
 
 pub data TimeLimits {
   turn: Duration,  // for holding the stick
@@ -76,8 +71,7 @@ pub type Village {
   door: Bucket,
   has_untold_news: Bool = false,  // whether someone came or went without being announced
   undo_news: Bucket,
-  mail: List<Letter> = [],
-  results: Results? = none,  // of a meeting that has just ended
+  mail: Mail = Mail {},
 }
   // A meeting that's over is put away at once, so it never blocks the next.
   claim if @sitting?.game.meeting is some(meeting) { meeting.phase is not :over }
@@ -234,10 +228,7 @@ fn Villager.time_away(self, now: MonotonicTime) -> Duration? {
 }
 
 // Returns what the village has said since the last call.
-pub fn Village.take_mail(edit self) -> List<Letter> { replace(edit @mail, []) }
-
-// Returns the results of a meeting that has ended since the last call.
-pub fn Village.take_results(edit self) -> Results? { @results.take() }
+pub fn Village.take_mail(edit self) -> Mail { replace(edit @mail, Mail {}) }
 
 pub fn Village.join(edit self, client: ClientId, name: Str) {
   // Nobody joins a meeting, or takes a seat in it by giving its owner's name.
@@ -547,11 +538,11 @@ fn Village.show_board(edit self, seat: Size) fails nothing {
   claim before Deal.hopes_of(_, owner) { owner == seat }
 
   // All that comes of it is one letter, to the connection in that seat.
-  claim identical(self, Village { ..old self, mail: @mail })
+  claim identical(self, Village { ..old self, mail: Mail { ..old @mail, letters: @mail.letters } })
   claim match @villagers[seat].presence {
-    :here(client) => @mail.size == old @mail.size + 1
-      and (old @mail).is_prefix_of(@mail)
-      and @mail[@mail.size - 1].to == client
+    :here(client) => @mail.letters.size == old @mail.letters.size + 1
+      and (old @mail.letters).is_prefix_of(@mail.letters)
+      and @mail.letters[@mail.letters.size - 1].to == client
     :away(_, _) | :computer => @mail == old @mail
   }
 
@@ -580,6 +571,7 @@ fn Village.start(edit self, seat: Size) {
   }
 
   @sitting = Sitting { game, turn: Turn { began: Clock.monotonic() } }
+  @mail.milestones.push(:began(@keys()))
   @announce(
     "{@villagers[seat].name} calls the meeting to order. Your secret hopes are in brackets."
   )
@@ -637,11 +629,14 @@ fn Village.pass(edit self, seat: Size, next: Size?) {
 
   // Only the end of a meeting gives results, which are for the keys of just those who sat in it.
   claim if succeeds and @sitting is none {
-    @results is some(results) and results.village == @name and every key: Text {
-      results.keys.has(key) == any villager in old @villagers { villager.key == key }
-    }
+    @mail.milestones.last() is some(:ended(results))
+      and @mail.milestones == old @mail.milestones + [:ended(results)]
+      and results.village == @name
+      and every key: Text {
+        results.keys.has(key) == any villager in old @villagers { villager.key == key }
+      }
   } else {
-    @results == old @results
+    @mail.milestones == old @mail.milestones
   }
 
   @game().meeting.pass(seat, next)
@@ -668,7 +663,8 @@ fn Village.close_meeting(edit self, game: Game) {
 
   text = game.results(titles(@villagers))
   @last_meeting_ended = Clock.monotonic()
-  @results = Results { village: @name, keys: @keys(), ended: @last_meeting_ended, text }
+  results = Results { village: @name, keys: @keys(), ended: @last_meeting_ended, text }
+  @mail.milestones.push(:ended(results))
   @announce("{game.holder_name()} lays down the stick.\n{text} To meet again, type: start")
   @free_empty_seats()
 }
@@ -786,7 +782,7 @@ fn Village.end_overdue_turn(edit self) {
 
 fn Village.names(self) -> List<Text> { @villagers.map(villager => villager.name) }
 
-pub fn Village.keys(self) -> List<Text> { @villagers.filter_map(villager => villager.key) }
+fn Village.keys(self) -> List<Text> { @villagers.filter_map(villager => villager.key) }
 
 fn titles(villagers: [Villager]) -> List<Text> { villagers.map(villager => villager.title()) }
 
@@ -800,7 +796,7 @@ fn Village.seat_of(self, client: ClientId) -> Size {
 }
 
 fn Village.tell(edit self, seat: Size, text: Str) {
-  if @villagers[seat].presence is :here(to) { @mail.push(Letter { to, text }) }
+  if @villagers[seat].presence is :here(to) { @mail.letters.push(Letter { to, text }) }
 }
 
 fn Village.announce(edit self, text: Str) {

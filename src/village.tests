@@ -29,7 +29,7 @@ fn Village.results_wanted_by(self, seat: Size) -> List<Standing> {
 // Returns all that seat 0 learns from someone's action.
 fn Village.overheard(edit self, seat: Size, action: Action) -> List<Text> {
   @act(ClientId(seat), action) catch reason { @tell(seat, reason.message) }
-  @take_mail().filter(letter => letter.to == ClientId(0)).map(letter => letter.text)
+  @take_mail().letters.filter(letter => letter.to == ClientId(0)).map(letter => letter.text)
 }
 
 test "until the scores, what I'm told doesn't depend on the others' hopes" (
@@ -131,7 +131,7 @@ fn Village.play_three_cards(edit self) {
 }
 
 fn Village.news_for(edit self, client: ClientId) -> Text {
-  @take_mail().filter(letter => letter.to == client).map(letter => letter.text).join("\n")
+  @take_mail().letters.filter(letter => letter.to == client).map(letter => letter.text).join("\n")
 }
 
 // Looks at the clock once, after this long, and returns all that Ann has been told.
@@ -385,7 +385,7 @@ test "forty cards can be tried at once, and past the limit the next holder can s
   }
 
   expect 40 <= count <= 50
-  expect village.take_mail().is_empty() and village.game().meeting.debate.arguments.size == 1
+  expect village.take_mail() == Mail {} and village.game().meeting.debate.arguments.size == 1
   village.enter(ann, ["pass Bob"])
   speech = "play evidence 1 ".pad_end(512, 'x')
   village.enter(bob, [speech, "undo", speech])
