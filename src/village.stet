@@ -1,7 +1,6 @@
 // One village: who has a seat there, and who is told what.
 import codec
 import random
-import rate_limit { Bucket, BucketLimit }
 import sha256
 import ./archive { Results }
 import ./command { Action }
@@ -11,6 +10,7 @@ import ./hopes { Deal }
 import ./lore
 import ./mail { ClientId, Letter, Mail }
 import ./meeting { Meeting }
+import ./pacing { Breath, Door, UndoAllowance }
 import ./refusal { Refusal }
 import ./stick { max_villagers, min_villagers }
 import ./turn { Turn }
@@ -21,16 +21,6 @@ const absence_limit = 30s
 
 // A computer waits this long, and then for the next tick, so that people can follow its turn.
 const computer_wait = 1s
-
-// Without this, one player's chatter could overflow the others' outboxes and disconnect them.
-const chat_limit = BucketLimit { n: 1, per: 1s, burst: 10 }
-
-// The same goes for news of who comes and goes. A whole table can arrive and leave within this.
-const door_limit = BucketLimit { n: 1, per: 1s, burst: 2 * max_villagers }
-
-// And for cards that are played and taken back. This counts the bytes of their news, so that it
-// holds back a flood of long speeches, and not a player who tries one card after another.
-const undo_limit = BucketLimit { n: 1 << 10, per: 1s, burst: 6 << 10 }
 
 const computer_names: List<Text> = [
   "Alder", "Birch", "Cedar", "Elm", "Fern", "Hazel", "Ivy", "Juniper",
@@ -52,7 +42,7 @@ type Villager {
   name: Text,
   key: Text?,
   presence: Presence,
-  breath: Bucket,
+  breath: Breath,
   last_line: MonotonicTime,
 }
   // No key opens a computer's seat, and no person's seat becomes a computer's.
@@ -67,10 +57,9 @@ pub type Village {
   villagers: List<Villager> = [],  // by seat
   sitting: Sitting? = none,        // none between meetings
   last_meeting_ended: MonotonicTime = MonotonicTime.distant_past(),
-  spare_breath: List<Bucket> = [],  // from the seats that were given up
-  door: Bucket,
-  has_untold_news: Bool = false,  // whether someone came or went without being announced
-  undo_news: Bucket,
+  spare_breath: List<Breath> = [],  // from the seats that were given up
+  door: Door,
+  undo_allowance: UndoAllowance,
   mail: Mail = Mail {},
 }
   // A meeting that's over is put away at once, so it never blocks the next.
@@ -188,12 +177,7 @@ spec fn Village.has_clocks_of(
 
 pub fn Village.new(name: Str, time_limits: TimeLimits) -> Village {
   now = Clock.monotonic()
-  Village {
-    name,
-    time_limits,
-    door: Bucket.full(door_limit, now),
-    undo_news: Bucket.full(undo_limit, now),
-  }
+  Village { name, time_limits, door: Door(now), undo_allowance: UndoAllowance(now) }
 }
 
 pub fn Village.is_deserted(self) -> Bool {
@@ -253,8 +237,8 @@ pub fn Village.join(edit self, client: ClientId, name: Str) {
   key = codec.hex(Random.bytes(16))
   now = Clock.monotonic()
 
-  // If every newcomer had a full bucket, a talker could fill theirs by leaving and joining again.
-  breath = @spare_breath.pop() else Bucket.full(chat_limit, now)
+  // If every newcomer had all their breath, a talker could get more by leaving and joining again.
+  breath = @spare_breath.pop() else Breath(now)
   @villagers.push(Villager { name, key, presence: :here(client), breath, last_line: now })
   seat = @villagers.size - 1
   @tell(seat, "If you're cut off in a meeting, come back with:\n  rejoin {@name} {key}")
@@ -285,7 +269,7 @@ fn Village.invite(edit self, host: Size, chosen_name: Text?) {
 
   // A computer never talks, so it neither takes from `spare_breath` nor adds to it.
   now = Clock.monotonic()
-  breath = Bucket.full(chat_limit, now)
+  breath = Breath(now)
   @villagers.push(Villager { name, key: none, presence: :computer, breath, last_line: now })
   @report_door(host, "{name} joins {@name}. {@here_now()}")
 }
@@ -401,16 +385,14 @@ fn stand_in_news(names: Str) -> Text { "A computer stands in for {names}." }
 // Tells everyone of a coming or going that the villager at `seat` caused. Past the limit it still
 // happens, but the others only get a summary at the next tick.
 fn Village.report_door(edit self, seat: Size, news: Str) {
-  if @door.try_take(door_limit, Clock.monotonic()) is :allowed { return @announce(news) }
-  @tell(seat, news)
-  @has_untold_news = true
+  if @door.try_announce(Clock.monotonic()) { @announce(news) } else { @tell(seat, news) }
 }
 
 fn Village.summarize_door(edit self) {
   quitters = @villagers.filter(villager => villager.has_stand_in()).map(each => each.name)
   if not quitters.is_empty() { @announce(stand_in_news(quitters.join(", "))) }
   @announce("People keep coming and going. {@here_now()}")
-  @has_untold_news = false
+  @door.note_summary()
 }
 
 fn Village.here_now(self) -> Text {
@@ -551,10 +533,7 @@ fn Village.show_board(edit self, seat: Size) fails nothing {
 }
 
 fn Village.say(edit self, seat: Size, words: Str) {
-  if @villagers[seat].breath.try_take(chat_limit, Clock.monotonic()) is not :allowed {
-    fail Refusal.out_of_breath
-  }
-
+  @villagers[seat].breath.spend(Clock.monotonic())
   @announce("{@villagers[seat].name} says: {words}")
 }
 
@@ -605,12 +584,10 @@ fn Village.undo(edit self, seat: Size) {
 }
 
 fn Village.pace_undo(edit self, news_size: Int) fails Refusal {
-  decision = @undo_news.try_take_many(undo_limit, Clock.monotonic(), news_size) catch _ {
-    panic("a play and its undo are told in under 2 KB")
-  }
+  has_room = @undo_allowance.try_spend(news_size, Clock.monotonic())
 
   // A slip can always be mended, whatever the earlier speakers did.
-  if decision is not :allowed and @turn().has_undone { fail Refusal.undoing_too_fast }
+  if not has_room and @turn().has_undone { fail Refusal.undoing_too_fast }
   @turn().has_undone = true
 }
 
@@ -686,7 +663,7 @@ pub fn Village.needs_tick(self, now: MonotonicTime) -> Bool {
 
   @is_overdue(now)
     or @is_computer_due(now)
-    or @has_untold_news
+    or @door.has_untold_news
     or @is_abandoned(now)
     or @villagers.any(villager => @is_idle(villager, now))
 }
@@ -706,7 +683,7 @@ pub fn Village.tick(edit self, now: MonotonicTime) {
     @is_same_turn_as(old self)
   }
 
-  if @has_untold_news { @summarize_door() }
+  if @door.has_untold_news { @summarize_door() }
   if @is_computer_due(now) {
     @take_computer_turn()
   } else if @is_overdue(now) {
