@@ -7,7 +7,8 @@ import ./command { Command }
 import ./help
 import ./mail { ClientId }
 import ./refusal { Refusal }
-import ./village { Departure, TimeLimits, Village }
+import ./village { TimeLimits, Village }
+import ./villager { Departure }
 
 pub const max_outbox_size = 64 << 10  // A client that falls further behind is disconnected.
 const max_empty_meetings = 1000

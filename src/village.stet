@@ -1,7 +1,6 @@
 // One village: who has a seat there, and who is told what.
 import codec
 import random
-import sha256
 import ./archive { Results }
 import ./command { Action }
 import ./computer
@@ -15,6 +14,7 @@ import ./refusal { Refusal }
 import ./stick { max_villagers, min_villagers }
 import ./turn { Turn }
 import ./view { Game }
+import ./villager { Departure, Person, Villager }
 
 // How long the stick waits for a holder who isn't connected.
 const absence_limit = 30s
@@ -31,22 +31,6 @@ pub data TimeLimits {
   keep: Duration,  // for a meeting that nobody is connected to
   idle: Duration,  // for a seated player's silence outside a meeting
 }
-
-pub type Departure = quit | cut_off
-
-// Someone who leaves during a meeting keeps their seat until it ends. If they quit, a computer
-// stands in for them meanwhile.
-type Presence = here(ClientId) | away(since: MonotonicTime, how: Departure) | computer
-
-type Villager {
-  name: Text,
-  key: Text?,
-  presence: Presence,
-  breath: Breath,
-  last_line: MonotonicTime,
-}
-  // No key opens a computer's seat, and no person's seat becomes a computer's.
-  claim (@key is none) == (@presence is :computer)
 
 // A meeting that's under way.
 data Sitting { game: Game, turn: Turn }
@@ -71,14 +55,14 @@ pub type Village {
 // Whether each seat still has the same name and key.
 spec fn Village.keeps_seats_of(self, before: Village) -> Bool {
   @villagers.size == before.villagers.size and every seat, villager in @villagers {
-    villager.name == before.villagers[seat].name and villager.key == before.villagers[seat].key
+    villager.name == before.villagers[seat].name and villager.key() == before.villagers[seat].key()
   }
 }
 
 // Whether every person who had a seat still has one.
 spec fn Village.keeps_people_of(self, before: Village) -> Bool {
   every villager in before.villagers {
-    villager.presence is :computer or any kept in @villagers { identical(kept, villager) }
+    villager.player is :computer or any kept in @villagers { identical(kept, villager) }
   }
 }
 
@@ -87,7 +71,7 @@ spec fn Village.keeps_meeting_seated_as(self, before: Village) -> Bool {
   @sitting is none
     or before.sitting is none
     or (@keeps_seats_of(before) and every seat, villager in @villagers {
-      villager.presence == before.villagers[seat].presence
+      villager.presence() == before.villagers[seat].presence()
     })
 }
 
@@ -128,8 +112,9 @@ spec fn Village.has_card_of(self, before: Village, plan: computer.Plan) -> Bool 
 // Whether a computer may move: it has the holder's seat or they quit, and somebody is connected.
 spec fn Village.is_computers_turn(self) -> Bool {
   @sitting?.game is some(game)
-    and @villagers.get(game.meeting.stick.holder())?.presence is some(:computer | :away(_, :quit))
-    and any villager in @villagers { villager.presence is :here(_) }
+    and @villagers.get(game.meeting.stick.holder()) is some(holder)
+    and (holder.player is :computer or holder.presence() is some(:away(_, :quit)))
+    and any villager in @villagers { villager.presence() is some(:here(_)) }
 }
 
 // Whether the debate has gained just this argument, and the stick is where it was.
@@ -149,8 +134,11 @@ spec fn Village.is_an_undo_after(self, before: Village) -> Bool {
 // Whether nobody is connected, and the last to go left at this time.
 spec fn Village.is_empty_since(self, time: MonotonicTime) -> Bool {
   every villager in @villagers {
-    villager.presence is :computer or (villager.presence is :away(since, _) and since <= time)
-  } and any villager in @villagers { villager.presence is :away(since, _) and since == time }
+    villager.player is :computer or (villager.presence() is some(:away(since, _)) and since <= time)
+  }
+    and any villager in @villagers {
+      villager.presence() is some(:away(since, _)) and since == time
+    }
 }
 
 // Whether the turn, a stand-in's wait and each absence that goes on have lasted as long `now` as
@@ -169,8 +157,8 @@ spec fn Village.has_clocks_of(
     })
     and @villagers.size == before.villagers.size
     and every seat, villager in @villagers {
-      if villager.presence is :away(moved, _) {
-        before.villagers[seat].presence is :away(since, _) and now - moved == then - since
+      if villager.presence() is some(:away(moved, _)) {
+        before.villagers[seat].presence() is some(:away(since, _)) and now - moved == then - since
       }
     }
 }
@@ -180,35 +168,29 @@ pub fn Village.new(name: Str, time_limits: TimeLimits) -> Village {
   Village { name, time_limits, door: Door(now), undo_allowance: UndoAllowance(now) }
 }
 
-pub fn Village.is_deserted(self) -> Bool {
-  @villagers.all(villager => villager.presence is not :here(_))
-}
+pub fn Village.is_deserted(self) -> Bool { @villagers.all(villager => villager.client() is none) }
 
 // Whether it's time to forget this village. Outside a meeting, that's as soon as its people go.
 pub fn Village.is_abandoned(self, now: MonotonicTime) -> Bool {
-  claim if any villager in @villagers { villager.presence is :here(_) } { not result }
+  claim if any villager in @villagers { villager.presence() is some(:here(_)) } { not result }
 
   // Computers don't keep a village alive.
-  claim if every villager in @villagers { villager.presence is :computer } { result }
+  claim if every villager in @villagers { villager.player is :computer } { result }
 
   // An empty meeting is kept for its time from the latest departure, unless everyone quit.
   claim every emptied: MonotonicTime {
     if @is_empty_since(emptied) {
       result
         == (now - emptied >= @time_limits.keep
-          or not any villager in @villagers { villager.presence is :away(_, :cut_off) })
+          or not any villager in @villagers { villager.presence() is some(:away(_, :cut_off)) })
     }
   }
 
-  @villagers.all(villager => villager.presence is :away(_, :quit) | :computer)
+  @villagers.all(villager => villager.is_played_by_computer())
     or @villagers.all(
-      villager => villager.presence is :computer
+      villager => villager.player is :computer
         or (villager.time_away(now) is some(time) and time >= @time_limits.keep)
     )
-}
-
-fn Villager.time_away(self, now: MonotonicTime) -> Duration? {
-  if @presence is :away(since, _) { now - since } else { none }
 }
 
 // Returns what the village has said since the last call.
@@ -223,7 +205,7 @@ pub fn Village.join(edit self, client: ClientId, name: Str) {
     fails
       == (any villager in old @villagers { villager.name == name }
         or (old @villagers.size >= 8
-          and every villager in old @villagers { villager.presence is not :computer }))
+          and every villager in old @villagers { villager.player is not :computer }))
   }
 
   // A refused join displaces nobody, and no join displaces a person.
@@ -239,7 +221,8 @@ pub fn Village.join(edit self, client: ClientId, name: Str) {
 
   // If every newcomer had all their breath, a talker could get more by leaving and joining again.
   breath = @spare_breath.pop() else Breath(now)
-  @villagers.push(Villager { name, key, presence: :here(client), breath, last_line: now })
+  person = Person { key, presence: :here(client), breath, last_line: now }
+  @villagers.push(Villager { name, player: :person(person) })
   seat = @villagers.size - 1
   @tell(seat, "If you're cut off in a meeting, come back with:\n  rejoin {@name} {key}")
   hint = if @villagers.size >= min_villagers { "\nWhen everyone is here, type: start" } else { "" }
@@ -252,7 +235,7 @@ fn Village.make_room(edit self) -> Text? {
   proved require @sitting is none
 
   if @villagers.size < max_villagers { return none }
-  seat = @villagers.find_last_where(villager => villager.presence is :computer)
+  seat = @villagers.find_last_where(villager => villager.player is :computer)
     else fail Refusal.village_full
   @villagers.remove(seat).name
 }
@@ -267,10 +250,7 @@ fn Village.invite(edit self, host: Size, chosen_name: Text?) {
   if @names().has(name) { fail Refusal.name_taken }
   if @villagers.size >= max_villagers { fail Refusal.village_full }
 
-  // A computer never talks, so it neither takes from `spare_breath` nor adds to it.
-  now = Clock.monotonic()
-  breath = Breath(now)
-  @villagers.push(Villager { name, key: none, presence: :computer, breath, last_line: now })
+  @villagers.push(Villager { name, player: :computer })
   @report_door(host, "{name} joins {@name}. {@here_now()}")
 }
 
@@ -279,7 +259,7 @@ fn Village.dismiss(edit self, client: ClientId, name: Str) {
 
   if @sitting is not none { fail Refusal.seats_fixed }
   seat = @names().find(name) else fail Refusal.no_such_villager
-  if @villagers[seat].presence is not :computer { fail Refusal.not_a_computer }
+  if @villagers[seat].player is not :computer { fail Refusal.not_a_computer }
 
   _ = @villagers.remove(seat)
   @report_door(@seat_of(client), "{name} leaves.")
@@ -289,18 +269,20 @@ pub type Return = wrong_key | resumed | took_over(from: ClientId)
 
 // A key works even if its seat looks taken, since a dead connection can linger for a minute.
 pub fn Village.rejoin(edit self, client: ClientId, key: Str, now: MonotonicTime) -> Return {
-  claim (result is :wrong_key) == every villager in old @villagers { villager.key != key }
+  claim (result is :wrong_key) == every villager in old @villagers { villager.key() != key }
   claim if result is :wrong_key {
     identical(self, old self)
   } else {
-    any villager in @villagers { villager.key == key and villager.presence == :here(client) }
+    any villager in @villagers {
+      villager.key() == key and villager.presence() == :here(client)
+    }
   }
 
   // Nobody loses their seat to someone who doesn't have its key.
   claim @keeps_seats_of(old self) and every seat, before in old @villagers {
-    before.key == key or match before.presence {
-      :here(_) | :computer => @villagers[seat].presence == before.presence
-      :away(_, how) => @villagers[seat].presence is :away(_, still) and still == how
+    before.key() == key or match before.presence() {
+      some(:here(_)) | none => @villagers[seat].presence() == before.presence()
+      some(:away(_, how)) => @villagers[seat].presence() is some(:away(_, still)) and still == how
     }
   }
 
@@ -308,9 +290,9 @@ pub fn Village.rejoin(edit self, client: ClientId, key: Str, now: MonotonicTime)
   claim identical(@sitting?.game, old @sitting?.game)
 
   // If anyone was connected the clocks run on, and otherwise they go on from where they stopped.
-  claim if any villager in old @villagers { villager.presence is :here(_) } {
+  claim if any villager in old @villagers { villager.presence() is some(:here(_)) } {
     @is_same_turn_as(old self) and every seat, before in old @villagers {
-      before.key == key or @villagers[seat].presence == before.presence
+      before.key() == key or @villagers[seat].presence() == before.presence()
     }
   }
 
@@ -320,11 +302,9 @@ pub fn Village.rejoin(edit self, client: ClientId, key: Str, now: MonotonicTime)
     }
   }
 
-  seat = @villagers.find_where(
-    villager => villager.key is some(own) and sha256.constant_time_eq(own, key)
-  ) else return :wrong_key
+  seat = @villagers.find_where(villager => villager.has_key(key)) else return :wrong_key
   if @is_deserted() { @resume_clocks(now) }
-  before = replace(edit @villagers[seat].presence, :here(client))
+  before = replace(edit @villagers[seat].person().presence, :here(client))
   if @sitting is not none { @show_board(seat) }
 
   if before is :here(previous) {
@@ -343,7 +323,9 @@ fn Village.resume_clocks(edit self, now: MonotonicTime) {
     @villagers.filter_map(villager => villager.time_away(now)).min() else panic("someone left last")
   if edit @sitting is some(sitting) { sitting.turn.resume_after(pause) }
   for edit villager in @villagers {
-    if villager.presence is :away(since, how) { villager.presence = :away(since + pause, how) }
+    if edit villager.player is :person(person) and person.presence is :away(since, how) {
+      person.presence = :away(since + pause, how)
+    }
   }
 }
 
@@ -351,14 +333,16 @@ pub fn Village.leave(edit self, client: ClientId, how: Departure) {
   // A seat is kept for someone who leaves during a meeting, and nobody else is affected.
   claim if old @sitting is not none {
     @keeps_seats_of(old self) and every seat, before in old @villagers {
-      before.presence == :here(client) or @villagers[seat].presence == before.presence
+      before.presence() == :here(client) or @villagers[seat].presence() == before.presence()
     }
   }
 
   // Their own seat is marked as empty, so the stick doesn't wait long for them.
   claim if old @sitting is not none {
     any seat, before in old @villagers {
-      before.presence == :here(client) and @villagers[seat].presence is :away(_, way) and way == how
+      before.presence() == :here(client)
+        and @villagers[seat].presence() is some(:away(_, way))
+        and way == how
     }
   }
 
@@ -369,7 +353,7 @@ pub fn Village.leave(edit self, client: ClientId, how: Departure) {
 
   seat = @seat_of(client)
   now = Clock.monotonic()
-  @villagers[seat].presence = :away(now, how)
+  @villagers[seat].person().presence = :away(now, how)
   var news = "{@villagers[seat].name} leaves."
   if how is :quit and edit @sitting is some(sitting) {
     news.add(" {stand_in_news(@villagers[seat].name)}")
@@ -396,8 +380,7 @@ fn Village.summarize_door(edit self) {
 }
 
 fn Village.here_now(self) -> Text {
-  present =
-    @villagers.filter_map(each => if each.presence is :away(_, _) { none } else { each.title() })
+  present = @villagers.filter_map(each => if each.is_away() { none } else { each.title() })
   "Here now: {present.join(", ")}."
 }
 
@@ -405,17 +388,17 @@ fn Village.free_empty_seats(edit self) {
   proved require @sitting is none
 
   for villager in @villagers {
-    if villager.presence is :away(_, _) { @spare_breath.push(villager.breath) }
+    if villager.is_away() { @spare_breath.push(villager.person().breath) }
   }
 
-  @villagers.retain(villager => villager.presence is not :away(_, _))
+  @villagers.retain(villager => not villager.is_away())
 }
 
 // Any line shows that a player is still there, even one that's blank or refused.
 pub fn Village.note_line(edit self, client: ClientId, now: MonotonicTime) {
   claim @is_same_turn_as(old self) and @keeps_meeting_seated_as(old self)
 
-  @villagers[@seat_of(client)].last_line = now
+  @villagers[@seat_of(client)].person().last_line = now
 }
 
 // Returns those who have been silent for too long to keep their seats.
@@ -425,26 +408,21 @@ pub fn Village.idlers(self, now: MonotonicTime) -> List<ClientId> {
   claim if @sitting is none {
     every client: ClientId {
       result.has(client) == any villager in @villagers {
-        villager.presence == :here(client)
-          and now - villager.last_line >= @time_limits.idle
+        villager.player is :person(person)
+          and person.presence == :here(client)
+          and now - person.last_line >= @time_limits.idle
           and now - @last_meeting_ended >= @time_limits.idle
       }
     }
   }
 
-  @villagers.filter_map(
-    villager => if villager.presence is :here(client) and @is_idle(villager, now) {
-      client
-    } else {
-      none
-    }
-  )
+  @villagers.filter_map(villager => if @is_idle(villager, now) { villager.client() } else { none })
 }
 
 fn Village.is_idle(self, villager: Villager, now: MonotonicTime) -> Bool {
   @sitting is none
-    and villager.presence is not :computer
-    and now - max(villager.last_line, @last_meeting_ended) >= @time_limits.idle
+    and villager.player is :person(person)
+    and now - max(person.last_line, @last_meeting_ended) >= @time_limits.idle
 }
 
 pub fn Village.act(edit self, client: ClientId, action: Action) {
@@ -459,7 +437,7 @@ pub fn Village.act(edit self, client: ClientId, action: Action) {
   // restart its clock.
   claim if old @sitting?.game is some(game)
       and not ((old @villagers).get(game.meeting.stick.holder()) is some(holder)
-        and holder.presence == :here(client)) {
+        and holder.presence() == :here(client)) {
     @is_same_turn_as(old self)
   }
 
@@ -521,11 +499,11 @@ fn Village.show_board(edit self, seat: Size) fails nothing {
 
   // All that comes of it is one letter, to the connection in that seat.
   claim identical(self, Village { ..old self, mail: Mail { ..old @mail, letters: @mail.letters } })
-  claim match @villagers[seat].presence {
-    :here(client) => @mail.letters.size == old @mail.letters.size + 1
+  claim match @villagers[seat].presence() {
+    some(:here(client)) => @mail.letters.size == old @mail.letters.size + 1
       and (old @mail.letters).is_prefix_of(@mail.letters)
       and @mail.letters[@mail.letters.size - 1].to == client
-    :away(_, _) | :computer => @mail == old @mail
+    some(:away(_, _)) | none => @mail == old @mail
   }
 
   game = @sitting?.game else panic("only a meeting has a board")
@@ -533,7 +511,7 @@ fn Village.show_board(edit self, seat: Size) fails nothing {
 }
 
 fn Village.say(edit self, seat: Size, words: Str) {
-  @villagers[seat].breath.spend(Clock.monotonic())
+  @villagers[seat].person().breath.spend(Clock.monotonic())
   @announce("{@villagers[seat].name} says: {words}")
 }
 
@@ -610,7 +588,7 @@ fn Village.pass(edit self, seat: Size, next: Size?) {
       and @mail.milestones == old @mail.milestones + [:ended(results)]
       and results.village == @name
       and every key: Text {
-        results.keys.has(key) == any villager in old @villagers { villager.key == key }
+        results.keys.has(key) == any villager in old @villagers { villager.key() == key }
       }
   } else {
     @mail.milestones == old @mail.milestones
@@ -703,10 +681,6 @@ fn Village.is_computer_due(self, now: MonotonicTime) -> Bool {
     and not @is_deserted()
 }
 
-fn Villager.is_played_by_computer(self) -> Bool { @presence is :computer or @has_stand_in() }
-
-fn Villager.has_stand_in(self) -> Bool { @presence is :away(_, :quit) }
-
 fn Village.take_computer_turn(edit self) {
   // A computer never moves for someone who's here or was cut off, or in an empty room.
   proved require @is_computers_turn()
@@ -730,13 +704,14 @@ fn Village.is_overdue(self, now: MonotonicTime) -> Bool {
   // Nobody runs out of time in an empty room, and a computer never does. Otherwise nobody has
   // longer than the limit, and a holder who's connected has all of it.
   claim if @sitting?.game is some(game) and @sitting?.turn.began is some(began) {
-    if @is_computers_turn() or every villager in @villagers { villager.presence is not :here(_) } {
+    if @is_computers_turn()
+        or every villager in @villagers { villager.presence() is not some(:here(_)) } {
       not result
     } else if now - began >= @time_limits.turn {
       result
     } else {
       result
-        == (@villagers.get(game.meeting.stick.holder())?.presence is some(:away(since, _))
+        == (@villagers.get(game.meeting.stick.holder())?.presence() is some(:away(since, _))
           and now - began >= 30s
           and now - since >= 30s)
     }
@@ -745,8 +720,9 @@ fn Village.is_overdue(self, now: MonotonicTime) -> Bool {
   Sitting { game, turn } = @sitting else return false
   holder = @villagers[game.meeting.stick.holder()]
   if @is_deserted() or holder.is_played_by_computer() { return false }
-  now - turn.began >= @time_limits.turn
-    or (holder.presence is :away(since, _) and now - max(turn.began, since) >= absence_limit)
+  time_held = now - turn.began
+  time_held >= @time_limits.turn
+    or (holder.time_away(now) is some(absence) and min(time_held, absence) >= absence_limit)
 }
 
 // Passes the stick at random, for a holder whose time is up.
@@ -759,21 +735,23 @@ fn Village.end_overdue_turn(edit self) {
 
 fn Village.names(self) -> List<Text> { @villagers.map(villager => villager.name) }
 
-fn Village.keys(self) -> List<Text> { @villagers.filter_map(villager => villager.key) }
+fn Village.keys(self) -> List<Text> {
+  @villagers.filter_map(villager => if villager.player is :person(person) {
+    person.key
+  } else {
+    none
+  })
+}
 
 fn titles(villagers: [Villager]) -> List<Text> { villagers.map(villager => villager.title()) }
 
-fn Villager.title(self) -> Text {
-  if @presence is :computer { "{@name} (computer)" } else { @name }
-}
-
 fn Village.seat_of(self, client: ClientId) -> Size {
-  @villagers.find_where(villager => villager.presence == :here(client))
+  @villagers.find_where(villager => villager.client() == client)
     else panic("a client is only sent to the village where it has a seat")
 }
 
 fn Village.tell(edit self, seat: Size, text: Str) {
-  if @villagers[seat].presence is :here(to) { @mail.letters.push(Letter { to, text }) }
+  if @villagers[seat].client() is some(to) { @mail.letters.push(Letter { to, text }) }
 }
 
 fn Village.announce(edit self, text: Str) {

@@ -76,7 +76,7 @@ test "keys, hopes, the opener and who follows a time-out are all left to chance"
     var village = village_of(["Ann", "Bob", "Cy", "Di"])
     village.act(ClientId(0), :start)
     village.tick(Clock.monotonic() + 3m)
-    keys.add(village.villagers[0].key else panic("a person has a key"))
+    keys.add(village.villagers[0].person().key)
     dealt = village.game().meeting.deal.hopes_of(0)
     wanted.add(dealt.map(hope => hope.wants))
     points.add(dealt.map(hope => hope.points))
@@ -188,7 +188,7 @@ test "a computer's wait stands still while nobody is connected" {
 }
 
 fn Village.come_back(edit self, client: ClientId) -> Text {
-  key = @villagers[Int(client)].key else panic("a person has a key")
+  key = @villagers[Int(client)].person().key
   expect @rejoin(client, key, Clock.monotonic()) == :resumed
   @news_for(client)
 }
