@@ -116,4 +116,4 @@ What feeds these rules is only tested: recording when turns begin, when players 
 Indexes and arithmetic that the compiler can't prove safe are checked at run time.
 
 ## The code
-The rules are in src/standing.stet, debate.stet, stick.stet, hopes.stet and meeting.stet, and computer.stet chooses a computer's moves. village.stet seats the players and decides who is told what, in the words of view.stet and lore.stet. archive.stet keeps the latest results. state.stet, talk.stet and timekeeper.stet connect that to the network and the clock.
+The rules are in src/standing.stet, debate.stet, stick.stet, hopes.stet and meeting.stet, and computer.stet chooses a computer's moves. village.stet seats the players and decides who is told what, in the words of view.stet and lore.stet. archive.stet keeps the latest results. state.stet, session.stet and timekeeper.stet connect that to the network and the clock.

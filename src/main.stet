@@ -7,7 +7,7 @@ import ./computer
 import ./hopes { Deal }
 import ./meeting { Meeting }
 import ./state { Shared }
-import ./talk { SlowLane }
+import ./session { SlowLane }
 import ./timekeeper
 import ./view { Game }
 import ./village { TimeLimits, Village }
@@ -36,14 +36,14 @@ data Options is cli.Cli {
 // The exit code is 2 for a bad option, and 1 for any other failure.
 fn main() {
   Options { listen: address, turn, keep, idle } = cli.read<Options>("stick")
-  with Shared = state.new(TimeLimits { turn, keep, idle }), SlowLane = talk.new_slow_lane() {
+  with Shared = state.new(TimeLimits { turn, keep, idle }), SlowLane = session.new_slow_lane() {
     has_listened = listener.serve(
       address.host,
       address.port,
-      talk.options,
+      session.options,
       port => Console.line("listening on {address.line_with_port(port)}"),
-      connection => talk.handle_connection(edit connection),
-      talk.send_goodbye,
+      connection => session.handle_connection(edit connection),
+      session.send_goodbye,
       background: timekeeper.run,
     )
     if not has_listened { tasks.quit(1) }

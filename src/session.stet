@@ -69,12 +69,18 @@ pub fn handle_connection(edit connection: listener.Connection) {
       connection.idle_timeout = forever
     }
 
-    if next_line(edit connection, visit.client, edit is_overlong) is some(line) {
-      run_line(visit.client, line) catch reason { refuse(visit.client, reason) }
-      give_way(edit pace)
-    } else if is_overlong {
-      give_way(edit pace)
+    match next_input(edit connection, visit.client) {
+      :news => continue
+      :overlong_piece => is_overlong = true
+      :line(_) if is_overlong => {
+        is_overlong = false
+        refuse(visit.client, :too_long)
+        continue  // Its earlier pieces have already counted toward the pace.
+      }
+      :line(line) => run_line(visit.client, line) catch reason { refuse(visit.client, reason) }
     }
+
+    give_way(edit pace)
   }
 }
 
@@ -90,36 +96,30 @@ fn watch_for_dead_network(socket: net.Conn) {
 // doesn't flush first, since writing to a client that has hung up would lose the rest of its lines.
 fn give_way(edit pace: Bucket) {
   if pace.try_take(paste_limit, Clock.monotonic()) is :allowed { return }
+
+  // A sleep for no time lets every other task that's ready run first. The permit is held meanwhile,
+  // so the rest of the slow lane isn't among them.
   semaphore.with_permit(SlowLane, () => { _ = tasks.sleep(0s) }) catch _ {
     fail listener.EndReason.draining  // Only a shutdown cancels a connection's task.
   }
 }
 
-// Waits for a line, but returns none as soon as there's something to send. A line that's too long
-// is dropped a piece at a time, and `is_overlong` is set until it ends.
-fn next_line(
-  edit connection: listener.Connection,
-  client: ClientId,
-  edit is_overlong: Bool,
-) -> List<u8>? {
+// A line that's too long is dropped a piece at a time, and then its end arrives as a `line`.
+type Input = line(List<u8>) | overlong_piece | news
+
+// Waits for a line, but returns `:news` as soon as there's something to send.
+fn next_input(edit connection: listener.Connection, client: ClientId) -> Input {
   connection.mark_idle()
-  line = connection.read_line_or(
+  arrived = connection.read_line_or(
     max_line_size,
     state.output_signal(client),
     () => shared_state.read(Shared, all => all.has_output(client)),
   ) catch :too_long {
     connection.skip(max_line_size)
-    is_overlong = true
-    return none
+    return :overlong_piece
   }
 
-  if line is not none and is_overlong {
-    is_overlong = false
-    refuse(client, :too_long)
-    return none
-  }
-
-  line
+  if take arrived is some(line) { :line(line) } else { :news }
 }
 
 fn run_line(client: ClientId, line: [u8]) {
