@@ -24,7 +24,7 @@ pub fn Debate.new() -> Debate { Debate {} }
 pub fn Debate.point_count(self) -> Size { proposal_count + @arguments.size }
 
 // Returns none for a proposal.
-pub fn Debate.argument_at(self, point: Size) -> Argument? { @arguments.get(point - proposal_count) }
+fn Debate.argument_at(self, point: Size) -> Argument? { @arguments.get(point - proposal_count) }
 
 pub spec fn Debate.admits(self, tactic: Tactic, target: Size) -> Bool {
   target < proposal_count + @arguments.size
@@ -77,7 +77,7 @@ fn Argument.weakness(self) -> Size? {
   }
 }
 
-pub fn Debate.objects(self, from: Size, to: Size) -> Bool {
+fn Debate.objects(self, from: Size, to: Size) -> Bool {
   claim result == @has_objection(from, to)
 
   (@argument_at(from) is some(attacker) and attacker.target == to)
@@ -85,7 +85,7 @@ pub fn Debate.objects(self, from: Size, to: Size) -> Bool {
 }
 
 // Lists, for each point, the points that object to it.
-pub fn Debate.objectors(self) -> List<List<Size>> {
+fn Debate.objectors(self) -> List<List<Size>> {
   claim result.size == @point_count() and standing.is_well_formed(result)
   claim every to, against in result {
     every from in 0..@point_count() { against.has(from) == @has_objection(from, to) }

@@ -23,11 +23,11 @@ const patterns: [Pattern; 3] = [
   [:stands, :fallen, :stands, :deadlocked],
 ]
 
-pub spec fn all_differ(dealt: [Hopes]) -> Bool {
+spec fn all_differ(dealt: [Hopes]) -> Bool {
   dealt.all_distinct(hopes => (hopes[0].wants, hopes[1].wants, hopes[2].wants, hopes[3].wants))
 }
 
-pub spec fn has_fair_points(hopes: Hopes) -> Bool {
+spec fn has_fair_points(hopes: Hopes) -> Bool {
   every points in [7, 6, 5, 3] {
     any hope in hopes { hope.points == points }
   }

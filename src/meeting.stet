@@ -154,26 +154,6 @@ pub fn Meeting.undo(edit self, seat: Size) fails Refusal {
   @phase = :may_play
 }
 
-// Any card that's played can be taken back, and then the whole meeting is as it was.
-pub fn undo_leaves_no_trace(before: Meeting, card: Argument) -> Bool {
-  claim succeeds and result
-
-  var meeting = copy before
-  meeting.play(card) catch _ { return true }
-  meeting.undo(card.speaker)
-  meeting == before
-}
-
-// Once the stick has moved on, nobody can take back a card.
-pub fn passing_is_final(before: Meeting, next: Size?, seat: Size) -> Bool {
-  claim result
-
-  var meeting = copy before
-  meeting.pass(before.stick.holder(), next) catch _ { return true }
-  meeting.undo(seat) catch _ { return true }
-  false
-}
-
 // Ends the turn of `seat`. They needn't say who is `next` if there's only one choice. After the
 // last turn, nobody is.
 pub fn Meeting.pass(edit self, seat: Size, next: Size?) fails Refusal {
@@ -258,4 +238,27 @@ pub fn Meeting.placings(self) -> List<Placing> {
   @stick.heard
     .map(seat => Placing { seat, score: @score_of(seat) })
     .sorted_by(placing => -placing.score)
+}
+
+// The two functions below are never called. Each is here to be proved, as a rule about several
+// moves in a row, which a claim on any one method can't state. They're `pub` for that reason alone.
+
+// Any card that's played can be taken back, and then the whole meeting is as it was.
+pub fn undo_leaves_no_trace(before: Meeting, card: Argument) -> Bool {
+  claim succeeds and result
+
+  var meeting = copy before
+  meeting.play(card) catch _ { return true }
+  meeting.undo(card.speaker)
+  meeting == before
+}
+
+// Once the stick has moved on, nobody can take back a card.
+pub fn passing_is_final(before: Meeting, next: Size?, seat: Size) -> Bool {
+  claim result
+
+  var meeting = copy before
+  meeting.pass(before.stick.holder(), next) catch _ { return true }
+  meeting.undo(seat) catch _ { return true }
+  false
 }

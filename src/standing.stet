@@ -11,7 +11,7 @@ pub spec fn is_well_formed(objectors: [List<Size>]) -> Bool {
 
 // Each point of the circle has an objection from inside it, and no standing one from outside. This
 // also covers tangles of several circles, and whatever hangs on one.
-pub spec fn is_unanswered(circle: [Int], objectors: [List<Size>], standings: [Standing]) -> Bool {
+spec fn is_unanswered(circle: [Int], objectors: [List<Size>], standings: [Standing]) -> Bool {
   every point in circle {
     0 <= point < objectors.size
       and any other in objectors[point] { circle.has(other) }

@@ -263,7 +263,7 @@ test "no refusal, time-out or return gives away another's hopes, from any seat" 
 
   // The rest are only given outside a meeting, or before a line is read.
   expect Refusal.all.filter(reason => not heard.contains(reason.message))
-    == [:too_long, :name_taken, :village_full, :no_meeting, :too_few, :not_a_computer]
+    == [:too_long, :name_taken, :village_full, :not_a_computer, :too_few, :no_meeting]
 }
 
 test "a key is told to its owner and to nobody else" (headcount: Headcount, steps: Steps) {

@@ -21,7 +21,7 @@ pub type Stick {
   claim every round in @past_rounds { is_whole_round(round, @headcount) }
   claim if @heard.size == @headcount { is_whole_round(@heard, @headcount) }
 
-pub spec fn is_whole_round(holders: [Size], headcount: Int) -> Bool {
+spec fn is_whole_round(holders: [Size], headcount: Int) -> Bool {
   holders.size == headcount
     and holders.all_distinct(seat => seat)
     and every seat in 0..headcount { holders.has(seat) }
@@ -52,7 +52,7 @@ pub spec fn Stick.is_open_to(self, seat: Int) -> Bool {
     and (@heard.size == @headcount or every earlier in @heard { earlier != seat })
 }
 
-pub fn Stick.can_go_to(self, seat: Size) -> Bool {
+fn Stick.can_go_to(self, seat: Size) -> Bool {
   claim result == @is_open_to(seat)
 
   seat < @headcount and if @is_closing_round() { seat != @holder() } else { not @heard.has(seat) }

@@ -28,7 +28,7 @@ fn condition(argument: Argument) -> Text {
 }
 
 // Shows each argument under what it objects to, and the hopes of `viewer` alone.
-pub fn Game.board(self, viewer: Size) -> Text {
+fn Game.board(self, viewer: Size) -> Text {
   standings = @meeting.debate.standings()
   var lines = List<Text>()
   for proposal, hope in @meeting.deal.hopes_of(viewer) {

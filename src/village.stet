@@ -21,7 +21,7 @@ import ./villager { Departure, Person, Villager }
 
 pub data TimeLimits {
   turn: Duration,  // for holding the stick
-  keep: Duration,  // for a meeting that nobody is connected to
+  keep: Duration,  // for a meeting that nobody is connected to, and for any meeting's results
   idle: Duration,  // for a seated player's silence outside a meeting
 }
 
