@@ -1,16 +1,10 @@
+import ./deals { known_deal }
 import ./debate { Tactic }
-import ./hopes { Deal, Hopes, hopes_for }
 
 fn game_of_four() -> Game {
-  dealt: List<Hopes> = [
-    hopes_for([:stands, :stands, :fallen, :deadlocked], [7, 5, 6, 3]),
-    hopes_for([:stands, :fallen, :deadlocked, :stands], [5, 6, 3, 7]),
-    hopes_for([:fallen, :deadlocked, :stands, :stands], [6, 3, 7, 5]),
-    hopes_for([:deadlocked, :stands, :stands, :fallen], [3, 7, 5, 6]),
-  ]
   agenda =
     ["Bridge", "Geese", "Bell", "Marsh"].map(title => Topic { title, subject: "", objections: [] })
-  Game { meeting: Meeting(Deal(dealt), 0), names: ["Ann", "Bob", "Cy", "Di"], agenda }
+  Game { meeting: Meeting(known_deal(), 0), names: ["Ann", "Bob", "Cy", "Di"], agenda }
 }
 
 fn Game.pass_left(edit self) {

@@ -1,6 +1,7 @@
 import tasks
+import ./deals { alders_deal }
 import ./debate { Tactic }
-import ./hopes { Hopes, hopes_for }
+import ./hopes
 import ./standing { Standing }
 import ./stick { Headcount }
 
@@ -100,18 +101,6 @@ const ann = ClientId(0)
 const bob = ClientId(1)
 const cy = ClientId(2)
 
-// The fourth seat always has the same hopes, and `shift` moves the others' around the table.
-fn known_deal(shift: Size = 0) -> Deal {
-  others: List<Hopes> = [
-    hopes_for([:stands, :fallen, :deadlocked, :stands], [5, 6, 3, 7]),
-    hopes_for([:fallen, :deadlocked, :stands, :stands], [6, 3, 7, 5]),
-    hopes_for([:deadlocked, :stands, :stands, :fallen], [3, 7, 5, 6]),
-  ]
-  var dealt = List.filled_by(3, seat => others[(seat + shift) % 3])
-  dealt.push(hopes_for([:stands, :stands, :fallen, :deadlocked], [3, 6, 5, 7]))
-  Deal(dealt)
-}
-
 fn table_with_alder(take chosen: Meeting) -> Village {
   var village = village_of(["Ann", "Bob", "Cy"])
   village.act(ann, :invite(none))
@@ -144,7 +133,7 @@ fn Village.wait(edit self, time: Duration) -> Text {
 test "a computer that opens plays its best card, and passes to each of the others as often" {
   var counts = Map<Text, Int>()
   for _ in 0..1200 {
-    var village = table_with_alder(Meeting(known_deal(), 3))
+    var village = table_with_alder(Meeting(alders_deal(), 3))
     expect village.wait(1s).starts_with("Alder plays quarrel against D")
     counts.increment(village.game().holder_name())
   }
@@ -154,7 +143,7 @@ test "a computer that opens plays its best card, and passes to each of the other
 }
 
 test "a computer waits a second, and then moves as a person would, whatever the others hope for" {
-  var village = table_with_alder(Meeting(known_deal(each(0..3)), 0))
+  var village = table_with_alder(Meeting(alders_deal(each(0..3)), 0))
   village.play_three_cards()
   expect village.wait(999ms) == ""
   subject = village.game().agenda[0].subject
@@ -167,7 +156,7 @@ test "a computer waits a second, and then moves as a person would, whatever the 
 }
 
 test "a computer with all its points only passes" {
-  var village = table_with_alder(Meeting(known_deal(), 0))
+  var village = table_with_alder(Meeting(alders_deal(), 0))
   village.act(ann, :play(:evidence, 2, none))
   village.act(ann, :pass("Bob"))
   village.act(bob, :pass("Cy"))
@@ -178,7 +167,7 @@ test "a computer with all its points only passes" {
 }
 
 test "a computer's wait stands still while nobody is connected" {
-  var village = table_with_alder(Meeting(known_deal(), 3))
+  var village = table_with_alder(Meeting(alders_deal(), 3))
   expect village.wait(400ms) == ""
   for client in [ann, bob, cy] { village.leave(client, :cut_off) }
   _ = village.wait(10s)
@@ -197,7 +186,7 @@ const di = ClientId(3)
 
 // Di has just been given the stick, with Alder's hopes and place.
 fn table_with_di() -> Village {
-  var village = table_of_people(Meeting(known_deal(), 0))
+  var village = table_of_people(Meeting(alders_deal(), 0))
   village.play_three_cards()
   village
 }
@@ -299,7 +288,7 @@ fn Village.enter(edit self, client: ClientId, lines: [Str]) {
 }
 
 test "an undo is told with everything that it changed, latest first" {
-  var village = table_of_people(Meeting(known_deal(), 0))
+  var village = table_of_people(Meeting(alders_deal(), 0))
   village.enter(ann, ["play evidence A", "pass Bob"])
   village.enter(bob, ["play bargain B unless A", "pass Cy"])
   village.enter(cy, ["play quarrel 1", "UNDO"])
@@ -310,7 +299,7 @@ test "an undo is told with everything that it changed, latest first" {
 }
 
 test "an undo that changes no standing takes one line, and the next card can be taken back too" {
-  var village = table_of_people(Meeting(known_deal(), 0))
+  var village = table_of_people(Meeting(alders_deal(), 0))
   village.enter(ann, ["play evidence A", "pass Bob"])
   village.enter(bob, ["play evidence A", "undo"])
   expect village.news_for(ann) == "Bob takes back argument 2."
@@ -322,7 +311,7 @@ test "an undo that changes no standing takes one line, and the next card can be 
 }
 
 test "a holder who leaves and comes back within the turn may still take back their card" {
-  var village = table_of_people(Meeting(known_deal(), 0))
+  var village = table_of_people(Meeting(alders_deal(), 0))
   village.enter(ann, ["play evidence A"])
   village.leave(ann, each(Departure.all))
   _ = village.come_back(ann)
@@ -356,7 +345,7 @@ test "a card that's taken back on the last turn counts for nothing in the scores
 }
 
 test "a card that was taken back counts for nothing when a computer chooses who is next" {
-  var village = table_with_alder(Meeting(known_deal(), 0))
+  var village = table_with_alder(Meeting(alders_deal(), 0))
   village.enter(ann, ["play evidence A", "pass Bob"])
   village.enter(bob, ["play evidence B", "undo", "pass Cy"])
   village.enter(cy, ["play quarrel D", "pass"])
@@ -366,7 +355,7 @@ test "a card that was taken back counts for nothing when a computer chooses who 
 }
 
 test "a stand-in plays afresh if its player took back their card, and never takes one back" {
-  var village = table_of_people(Meeting(known_deal(), 3))
+  var village = table_of_people(Meeting(alders_deal(), 3))
   has_undone = each(false, true)
   village.enter(di, ["play quarrel A"])
   if has_undone { village.enter(di, ["undo"]) }
@@ -377,7 +366,7 @@ test "a stand-in plays afresh if its player took back their card, and never take
 }
 
 test "forty cards can be tried at once, and past the limit the next holder can still mend a slip" {
-  var village = table_of_people(Meeting(known_deal(), 0))
+  var village = table_of_people(Meeting(alders_deal(), 0))
   var count = 0
   for _ in 0..100 {
     village.enter(ann, ["play evidence A", "undo"]) catch :undoing_too_fast { break }
@@ -400,7 +389,7 @@ test "forty cards can be tried at once, and past the limit the next holder can s
 
 // The fourth seat has just been given the last turn. It played the first two of the three cards.
 fn last_turn_after_three_cards() -> Meeting {
-  var chosen = Meeting(known_deal(), 0)
+  var chosen = Meeting(alders_deal(), 0)
   for turn in 0..15 {
     if turn == 3 {
       chosen.play(Argument { speaker: 3, tactic: :quarrel, target: 3 })
