@@ -1,9 +1,111 @@
+// These tests type lines straight into the State, with no network. All of them but the first two
+// use one driver, World. The models Clocks, Silences and Ticket mustn't call the village's rules.
 import random { Rng }
 import ./hopes
 import ./stick { Headcount }
 
 const time_limits = TimeLimits { turn: 2m, keep: 5m, idle: 30m }
 
+const scores_heading = "== The village has decided =="
+const last_pass = " lays down the stick."  // Unlike the scores, this isn't shown again on a return.
+
+// Someone at a keyboard, with all that they've been told on any of their connections.
+data Person {
+  client: ClientId? = none,
+  heard: Text = "",
+  village: Text = "",  // the latest that they joined
+  key: Text = "",      // for their seat there
+  has_quit: Bool = false,
+}
+
+// Does for its people what their connections and the timekeeper would. Person n joins as Pn.
+type World { state: State, tx: Tx = Tx.for_test(), people: List<Person> }
+
+fn World.new(headcount: Size, limits: TimeLimits = time_limits) -> World {
+  World { state: State { time_limits: limits }, people: List.filled(headcount, Person {}) }
+}
+
+fn World.add_person(edit self) -> Size {
+  @people.push(Person {})
+  @people.size - 1
+}
+
+// Empties every outbox, and returns what each person was told.
+fn World.listen(edit self) -> List<Text> {
+  var news: List<Text> = List.filled(@people.size, "")
+  for person in 0..@people.size {
+    outbox = @state.take_outbox(@people[person].client else continue)
+    @people[person].heard.add(outbox.text)
+    news[person] = outbox.text
+    if outbox.is_last { @hang_up(person) }
+  }
+
+  news
+}
+
+// Types a line, on a new connection if this person has none, and returns its answer.
+fn World.enter(edit self, person: Size, line: Str) -> Text {
+  if @people[person].client is none { @people[person].client = @state.connect(edit @tx) }
+  client = @people[person].client else panic("they have just connected")
+  @people[person].heard.add(@state.take_outbox(client).text)
+  if line == "quit" and @is_seated(person) { @people[person].has_quit = true }
+  @state.run(edit @tx, client, command.parse(line)) catch reason {
+    @state.refuse(edit @tx, client, reason)
+  }
+
+  @listen()[person]
+}
+
+fn World.hang_up(edit self, person: Size) {
+  if @people[person].client.take() is some(client) { @state.disconnect(edit @tx, client) }
+}
+
+// Looks at the clock once, after this long, and returns what each person was told.
+fn World.wait(edit self, time: Duration) -> List<Text> {
+  _ = tasks.sleep(time)
+  for home in @state.villages_to_tick(Clock.monotonic()) { @state.tick(edit @tx, home) }
+  @listen()
+}
+
+// Returns whether they got a seat, and if so keeps their key.
+fn World.join(edit self, person: Size, village: Str) -> Bool {
+  reply = @enter(person, "join P{person} {village}")
+  rest = reply.cut_text("\n  rejoin {village} ").1 else return false
+  @people[person].village = village
+  @people[person].key = rest.cut('\n').0
+  true
+}
+
+// Seats the first `headcount` people.
+fn World.seat(edit self, headcount: Size, village: Str) {
+  for person in 0..headcount { expect @join(person, village) }
+}
+
+fn Person.way_back(self) -> Text { "rejoin {@village} {@key}" }
+
+// Uses their key on a new connection, which takes over from any older one, and returns the answer.
+fn World.come_back(edit self, person: Size) -> Text {
+  older = @people[person].client.take()
+  reply = @enter(person, @people[person].way_back())
+  @people[person].has_quit = false
+  if older is some(client) { @state.disconnect(edit @tx, client) }
+  reply
+}
+
+fn World.is_seated(self, person: Size) -> Bool {
+  @people[person].client is some(client) and @state.is_seated(client)
+}
+
+fn World.is_over(self) -> Bool { @people.any(person => person.heard.contains(last_pass)) }
+
+fn World.holder(edit self, asker: Size) -> Size {
+  rows = @enter(asker, "who").lines()[1..].map(row => row.contains("holds the stick"))
+  rows.find(true) else panic("someone holds the stick")
+}
+
+// --- Outboxes ---
+
+// These two do without a World, which would empty the outbox.
 test "an outbox that nobody empties stops growing, and ends its connection" {
   var state = State { time_limits }, tx = Tx.for_test()
   client = state.connect(edit tx)
@@ -33,7 +135,40 @@ test "all that seven players can send at once fits in the eighth's outbox" {
   expect not outbox.is_last and outbox.text.count(" says: ") == 70
 }
 
-// The tests below play one meeting in two worlds, which differ only in the hopes that are dealt.
+test "all that seven can say, play and take back in a round fits in the eighth's outbox" {
+  names = List.filled_by(8, seat => "{seat}".repeat(16))
+  var world = World(8)
+  for seat, name in names { _ = world.enter(seat, "join {name} Oak") }
+  _ = world.enter(0, "start")
+  opener = world.holder(0)
+  listener = (opener + 7) % 8
+
+  // Each card answers the one before, which makes for long lists of changed standings.
+  for turn in 0..31 {
+    seat = (opener + turn) % 8
+    target = if turn == 0 { "A" } else { "{turn}" }
+    if turn == 24 { world.people[listener].heard = "" }
+    if turn >= 24 {
+      for _ in 0..12 {
+        for line in ["say ", "play quarrel {target} "] {
+          _ = world.enter(seat, line.pad_end(512, 'x'))
+        }
+
+        _ = world.enter(seat, "undo")
+      }
+    }
+
+    card = if turn < 24 { "evidence {target}" } else { "bargain {target} unless A" }
+    _ = world.enter(seat, "play {card} ".pad_end(512, 'x'))
+    _ = world.enter(seat, "pass {names[(seat + 1) % 8]}")
+  }
+
+  heard = world.people[listener].heard
+  expect heard.count(" says: ") == 70 and heard.count(" takes back ") > 7
+  expect heard.size < max_outbox_size
+}
+
+// --- Secrecy: one meeting is played in two worlds, which differ only in their hopes ---
 
 // The first seed that's asked for deals the hopes. All other luck is the same in each world.
 shared type Dice { secret: u64?, rng: Rng = random.new(0) }
@@ -48,16 +183,16 @@ Dice is Random {
   }
 }
 
-// None of these can move the stick. The plays that are always refused come before those that
-// aren't.
-const idle_lines = "start|board|who|say Trust me.|help|rules|play evidence 99|"
+// Every kind of line but a pass that could move the stick. The plays that are always refused come
+// before those that aren't.
+const lines_within_a_turn = "start|board|who|say Trust me.|help|rules|play evidence 99|"
   + "play bargain C unless C|play evidence D|undo 1|undo|undo|"
   + "play quarrel B Never!|play evidence A|play evidence 1|"
   + "play bargain C unless D|pass nobody|join Eve Oak|join|rejoin|say|play|pass to a b|dance|\r|"
   + "play evidence A unless B|invite|invite a b|dismiss|dismiss Alder|dismiss P0|rejoin Oak 0|quit"
 
 const passes = "pass|pass P0|pass P1|pass P2|pass P3|pass P4|pass P5|pass P6|pass P7"
-const lines: List<Text> = "{idle_lines}|{passes}".split('|').map(line => copy line)
+const lines: List<Text> = "{lines_within_a_turn}|{passes}".split('|').map(line => copy line)
 
 type Line = Int where 0 <= it < lines.size
 
@@ -72,83 +207,30 @@ type Step =
 
 type Steps = List<Step> where it.size <= 40
 
-// Someone at a keyboard, with all that they've been told on any of their connections.
-data Person { client: ClientId? = none, heard: Text = "", has_quit: Bool = false }
-
-// Person n is Pn, who has seat n. The last person is a stranger with no seat.
-type World { state: State = State { time_limits }, tx: Tx = Tx.for_test(), people: List<Person> }
-
-const scores_heading = "== The village has decided =="
-const last_pass = " lays down the stick."  // Unlike the scores, this isn't shown again on a return.
-
-fn World.is_over(self) -> Bool { @people.any(person => person.heard.contains(last_pass)) }
-
-fn World.hang_up(edit self, person: Size) {
-  if @people[person].client.take() is some(client) { @state.disconnect(edit @tx, client) }
+fn World.seated_count(self) -> Size {
+  List.filled_by(@people.size, person => @is_seated(person)).count(is_seated => is_seated)
 }
 
-fn World.listen(edit self) {
-  for person in 0..@people.size {
-    client = @people[person].client else continue
-    outbox = @state.take_outbox(client)
-    @people[person].heard.add(outbox.text)
-    if outbox.is_last { @hang_up(person) }
-  }
+// Nobody types once the meeting is over. The last one there doesn't quit, so that it isn't
+// forgotten.
+fn World.enter_in_meeting(edit self, person: Size, line: Str) {
+  if not @is_over() and (line != "quit" or @seated_count() > 1) { _ = @enter(person, line) }
 }
 
-fn World.enter(edit self, person: Size, line: Str) {
-  if @is_over() { return }
-  client = @people[person].client else @state.connect(edit @tx)
-  @people[person].client = client
-  if line == "quit" and @state.is_seated(client) { @people[person].has_quit = true }
-  @state.run(edit @tx, client, command.parse(line)) catch reason {
-    @state.refuse(edit @tx, client, reason)
-  }
-
-  @listen()
-}
-
-fn World.wait(edit self, time: Duration) {
-  _ = tasks.sleep(time)
-  for home in @state.villages_to_tick(Clock.monotonic()) { @state.tick(edit @tx, home) }
-  @listen()
-}
-
-fn World.seated(self) -> Size {
-  @people.count(person => person.client is some(client) and @state.is_seated(client))
-}
-
-// The last one there doesn't quit, so that the meeting isn't forgotten.
-fn World.enter_or_stay(edit self, person: Size, line: Str) {
-  if line != "quit" or @seated() > 1 { @enter(person, line) }
-}
-
-fn key_in(heard: Str) -> Text {
-  heard.lines().filter_map(line => line.strip_prefix("  rejoin Oak ")).first()
-    else panic("each villager was given a key")
-}
-
+// Person n has seat n, but for the last, who is a stranger with no seat.
 fn World.take_step(edit self, step: Step) {
   match step {
-    :one_types(n, line) => @enter_or_stay(Int(n) % @people.size, lines[line])
-    :all_type(line) => for person in 0..@people.size { @enter_or_stay(person, lines[line]) }
-    :drop(n) => if @seated() > 1 { @hang_up(Int(n) % @people.size) }
-    :rejoin(n) => {
-      person = Int(n) % (@people.size - 1)
-
-      // This is a new connection, which takes over from any older one.
-      older = @people[person].client.take()
-      @enter(person, "rejoin Oak {key_in(@people[person].heard)}")
-      @people[person].has_quit = false
-      if older is some(client) { @state.disconnect(edit @tx, client) }
-    }
+    :one_types(n, line) => @enter_in_meeting(Int(n) % @people.size, lines[line])
+    :all_type(line) => for person in 0..@people.size { @enter_in_meeting(person, lines[line]) }
+    :drop(n) => if @seated_count() > 1 { @hang_up(Int(n) % @people.size) }
+    :rejoin(n) => if not @is_over() { _ = @come_back(Int(n) % (@people.size - 1)) }
     :outage(first_back) => {
       for person in 0..@people.size { @hang_up(person) }
-      @wait(3m)
+      _ = @wait(3m)
       @take_step(:rejoin(first_back))
     }
-    :dawdle => @wait(31s)
-    :time_out => @wait(2m)
+    :dawdle => _ = @wait(31s)
+    :time_out => _ = @wait(2m)
   }
 }
 
@@ -161,20 +243,20 @@ fn World.call_off_stand_ins(edit self, seats: [Size]) {
   }
 }
 
-// Returns all that each person was told, from the welcome to the scores. A stand-in's moves show
-// its player's hopes, so none gets the time to move for a seat in `hidden`.
-fn transcripts(headcount: Headcount, secret: u64, steps: [Step], hidden: [Size]) -> List<Text> {
+// Returns the people, with all that they were told from the welcome to the scores. A stand-in's
+// moves show its player's hopes, so none gets the time to move for a seat in `hidden`.
+fn play_out(headcount: Headcount, secret: u64, steps: [Step], hidden: [Size]) -> List<Person> {
   with Random = Dice { secret } {
-    var world = World { people: List.filled(headcount + 1, Person {}) }
-    for seat in 0..headcount { world.enter(seat, "join P{seat} Oak") }
-    for line in ["who", "start"] { world.enter(0, line) }
+    var world = World(headcount + 1)
+    world.seat(headcount, "Oak")
+    for line in ["who", "start"] { _ = world.enter(0, line) }
     for step in steps + List.filled(4 * headcount, Step.time_out) {
       if step is :dawdle | :time_out { world.call_off_stand_ins(hidden) }
       world.take_step(step)
     }
 
     expect world.is_over()
-    world.people.map(person => person.heard)
+    world.people
   }
 }
 
@@ -203,8 +285,9 @@ fn other_secret(headcount: Headcount, me: Size) -> u64 {
 // everyone else can. Returns all that those two were told.
 fn compare_worlds(headcount: Headcount, me: Size, steps: [Step]) -> Text {
   others = List.filled_by(headcount, seat => Size(seat)).filter(seat => seat != me)
-  one = transcripts(headcount, 0, steps, others)
-  other = transcripts(headcount, other_secret(headcount, me), steps, others)
+  one = play_out(headcount, 0, steps, others).map(person => person.heard)
+  other =
+    play_out(headcount, other_secret(headcount, me), steps, others).map(person => person.heard)
   expect one[me].cut_text(scores_heading).0 == other[me].cut_text(scores_heading).0
   expect one[headcount] == other[headcount]
   for seat in 0..headcount {
@@ -267,14 +350,13 @@ test "no refusal, time-out or return gives away another's hopes, from any seat" 
 }
 
 test "a key is told to its owner and to nobody else" (headcount: Headcount, steps: Steps) {
-  heard = transcripts(headcount, 0, steps, [])
-  for seat in 0..headcount {
-    key = key_in(heard[seat])
-    expect key.size == 32 and heard.count(text => text.contains(key)) == 1
+  people = play_out(headcount, 0, steps, [])
+  for owner in people[..headcount] {
+    expect owner.key.size == 32 and people.count(person => person.heard.contains(owner.key)) == 1
   }
 }
 
-// The tests below compare a table of four with plain models, a second at a time.
+// --- Empty meetings: a table of four is compared with plain Clocks, a second at a time ---
 
 type Seat = Int where 0 <= it < 4
 
@@ -284,53 +366,6 @@ table Pause | seconds: Int {
   short     | 29
   long      | 90
   longest   | 299
-}
-
-fn table_of_four() -> World {
-  var world = World { people: List.filled(5, Person {}) }
-  for seat in 0..4 { world.enter(seat, "join P{seat} Oak") }
-  world
-}
-
-// Returns what a person is told in answer to a line.
-fn World.ask(edit self, person: Size, line: Str) -> Text {
-  before = @people[person].heard.size
-  @enter(person, line)
-  @people[person].heard[before..]
-}
-
-fn World.come_back(edit self, seat: Seat) -> Text {
-  @ask(seat, "rejoin Oak {key_in(@people[seat].heard)}")
-}
-
-test "all that seven can say, play and take back in a round fits in the eighth's outbox" {
-  names = List.filled_by(8, seat => "{seat}".repeat(16))
-  var world = World { people: List.filled(8, Person {}) }
-  for seat, name in names { world.enter(seat, "join {name} Oak") }
-  world.enter(0, "start")
-  opener = world.holder(0)
-  listener = (opener + 7) % 8
-
-  // Each card answers the one before, which makes for long lists of changed standings.
-  for turn in 0..31 {
-    seat = (opener + turn) % 8
-    target = if turn == 0 { "A" } else { "{turn}" }
-    if turn == 24 { world.people[listener].heard = "" }
-    if turn >= 24 {
-      for _ in 0..12 {
-        for line in ["say ", "play quarrel {target} "] { world.enter(seat, line.pad_end(512, 'x')) }
-        world.enter(seat, "undo")
-      }
-    }
-
-    card = if turn < 24 { "evidence {target}" } else { "bargain {target} unless A" }
-    world.enter(seat, "play {card} ".pad_end(512, 'x'))
-    world.enter(seat, "pass {names[(seat + 1) % 8]}")
-  }
-
-  heard = world.people[listener].heard
-  expect heard.count(" says: ") == 70 and heard.count(" takes back ") > 7
-  expect heard.size < max_outbox_size
 }
 
 // The debate, and one villager's hopes and cards.
@@ -344,11 +379,6 @@ fn board_in(reply: Str) -> Board {
     wishes: rows.filter_map(row => row.cut('(').1).map(wish => copy wish),
     hand: hand.cut('.').0,
   }
-}
-
-fn World.holder(edit self, asker: Seat) -> Size {
-  rows = @ask(asker, "who").lines()[1..].map(row => row.contains("holds the stick"))
-  rows.find(true) else panic("someone holds the stick")
 }
 
 type Whereabouts = connected | cut_off | quit
@@ -368,14 +398,14 @@ fn Clocks.is_forgotten(self) -> Bool { @people.all(each => each is :quit) or @em
 
 fn Clocks.leave(edit self, edit world: World, seat: Seat, by_quit: Bool) {
   if @people[seat] is not :connected { return }
-  if by_quit { world.enter(seat, "quit") } else { world.hang_up(seat) }
+  if by_quit { _ = world.enter(seat, "quit") } else { world.hang_up(seat) }
   @people[seat] = if by_quit { :quit } else { :cut_off }
 }
 
 // Expects the stick to move in this second exactly if its holder has quit or their time is up. Only
 // a stand-in's turn changes the boards, and then just the debate and its own player's cards.
 fn Clocks.tick(edit self, edit world: World, edit boards: List<Board>) {
-  world.wait(1s)
+  _ = world.wait(1s)
   if world.is_over() { return }
   witness = @people.find(:connected) else {
     @emptiness += 1
@@ -387,9 +417,9 @@ fn Clocks.tick(edit self, edit world: World, edit boards: List<Board>) {
   holder = world.holder(witness)
   expect (holder != @holder) == (@people[@holder] is :quit or @turn >= 120 or @absence >= 30)
   if @people[@holder] is :quit {
-    latest = board_in(world.ask(witness, "board"))
+    latest = board_in(world.enter(witness, "board"))
     for edit board in boards { board.debate = latest.debate }
-    roll_call = world.ask(witness, "who")
+    roll_call = world.enter(witness, "who")
     hand =
       roll_call.lines()[1 + @holder].split_text("  ").last() else panic("a row ends with the cards")
     boards[@holder].hand = hand.trim()
@@ -401,11 +431,12 @@ fn Clocks.tick(edit self, edit world: World, edit boards: List<Board>) {
 test "however people come and go, a meeting is kept for its time, and nobody loses any of theirs" (
   moves: Moves,
 ) {
-  var world = table_of_four()
-  world.enter(0, "start")
+  var world = World(5)
+  world.seat(4, "Oak")
+  _ = world.enter(0, "start")
   var clocks = Clocks { holder: world.holder(0) }
-  world.enter(clocks.holder, "play evidence A")
-  var boards = List.filled_by(4, seat => board_in(world.ask(seat, "board")))
+  _ = world.enter(clocks.holder, "play evidence A")
+  var boards = List.filled_by(4, seat => board_in(world.enter(seat, "board")))
 
   // It ends with a return and a long wait, to show what time was left.
   for move in moves + [:come_back(0), :wait(:long), :wait(:long)] {
@@ -422,7 +453,7 @@ test "however people come and go, a meeting is kept for its time, and nobody los
     }
 
     if world.is_over() { return }
-    expect world.ask(4, "join Eve Oak").ends_with("Here now: Eve.\n") == clocks.is_forgotten()
+    expect world.enter(4, "join Eve Oak").ends_with("Here now: Eve.\n") == clocks.is_forgotten()
     if clocks.is_forgotten() {
       expect world.come_back(each(0..4)).ends_with("{wrong_key}\n")
       return
@@ -430,57 +461,55 @@ test "however people come and go, a meeting is kept for its time, and nobody los
   }
 }
 
-// Starts a meeting and cuts off all its players but the first, who is returned with their key.
-fn World.open_meeting(edit self, village: Str) -> (ClientId, Text) {
-  clients = List.filled_by(4, _ => @state.connect(edit @tx))
-  for seat, client in clients { @state.run(edit @tx, client, :join("P{seat}", village)) }
-  key = @state.take_outbox(clients[0]).text.cut_text("  rejoin {village} ").1 else panic("no key")
-  @state.run(edit @tx, clients[0], :act(:start))
-  for client in clients[1..] { @state.disconnect(edit @tx, client) }
-  (clients[0], key[..32])
+// Starts a meeting of four, in which only the one who's returned stays connected. That's a new
+// person each time, and the others are always the first three.
+fn World.open_meeting(edit self, village: Str) -> Size {
+  host = @add_person()
+  expect @join(host, village)
+  @seat(3, village)
+  expect @enter(host, "start").contains("calls the meeting to order")
+  for person in 0..3 { @hang_up(person) }
+  host
 }
 
-fn World.leave_empty_meeting(edit self, village: Str) -> Text {
-  (client, key) = @open_meeting(village)
-  @state.disconnect(edit @tx, client)
-  key
-}
-
-// Returns the new connection, if the key got it a seat.
-fn World.use_key(edit self, village: Str, key: Str) -> ClientId? {
-  client = @state.connect(edit @tx)
-  @state.run(edit @tx, client, :rejoin(village, key))
-  if @state.is_seated(client) { client } else { none }
+// Returns the last to leave it.
+fn World.leave_empty_meeting(edit self, village: Str) -> Size {
+  host = @open_meeting(village)
+  @hang_up(host)
+  host
 }
 
 test "of 1,001 empty meetings the first is forgotten, and an older one with a player goes on" {
-  var world = World { people: [] }
-  (stayer, _) = world.open_meeting("Old")
-  keys = List.filled_by(1001, n => world.leave_empty_meeting("V{n}"))
-  for n, key in keys { expect (world.use_key("V{n}", key) is none) == (n == 0) }
+  var world = World(3)
+  stayer = world.open_meeting("Old")
+  hosts = List.filled_by(1001, n => world.leave_empty_meeting("V{n}"))
+  for n, host in hosts {
+    _ = world.come_back(host)
+    expect world.is_seated(host) == (n != 0)
+  }
 
-  _ = world.state.take_outbox(stayer)
-  world.state.run(edit world.tx, stayer, :act(:who))
-  expect world.state.take_outbox(stayer).text.starts_with("== Round 1 of 4 ==")
+  expect world.enter(stayer, "who").starts_with("== Round 1 of 4 ==")
 }
 
 test "a meeting counts as empty only from its latest departure, and until it's forgotten" {
-  var world = World { people: [] }
+  var world = World(3)
 
   // This one runs out of time, and its village meets again.
   _ = world.leave_empty_meeting("Again")
-  world.wait(5m)
+  _ = world.wait(5m)
   _ = world.open_meeting("Again")
 
   // Someone comes back to V0 and stays, and someone comes back to V1 and leaves.
-  keys = List.filled_by(1000, n => world.leave_empty_meeting("V{n}"))
-  expect world.use_key("V0", keys[0]) is not none
-  world.state.disconnect(edit world.tx, world.use_key("V1", keys[1]) else panic("V1 is kept"))
+  hosts = List.filled_by(1000, n => world.leave_empty_meeting("V{n}"))
+  for host in hosts[..2] { expect world.come_back(host).ends_with(" is back.\n") }
+  world.hang_up(hosts[1])
 
   for n in 1000..1002 { _ = world.leave_empty_meeting("V{n}") }
   for n in 0..1002 { expect world.state.villages.has("V{n}") == (n != 2) }
   expect world.state.villages.has("Again")
 }
+
+// --- Idle seats: a table of four is compared with plain Silences ---
 
 // These add up to thirty minutes, and to a second either side of it.
 table Lull | seconds: Int {
@@ -497,16 +526,26 @@ data Silences { by_person: List<Int?> = List.filled(4, 0), is_meeting: Bool = fa
 
 // Whoever has lost their seat joins again, between meetings, and anyone else types the line.
 fn Silences.enter(edit self, edit world: World, person: Seat, line: Str) {
-  if @by_person[person] is none and @is_meeting { return }
-  if @by_person[person] is none { world.people[person].heard = "" }
-  reply = world.ask(person, if @by_person[person] is none { "join P{person} Oak" } else { line })
+  if @by_person[person] is none {
+    if @is_meeting { return }
+    expect world.join(person, "Oak")
+  } else if world.enter(person, line).contains("calls the meeting to order") {
+    @is_meeting = true
+  }
+
   @by_person[person] = 0
-  if reply.contains("calls the meeting to order") { @is_meeting = true }
+  @check(edit world)
+}
+
+fn Silences.take_over(edit self, edit world: World, person: Seat) {
+  if @by_person[person] is none { return }
+  _ = world.come_back(person)
+  @by_person[person] = 0
   @check(edit world)
 }
 
 fn Silences.wait(edit self, edit world: World, seconds: Int) {
-  world.wait(1s * seconds)
+  _ = world.wait(1s * seconds)
   @by_person = @by_person.map(silence => silence.map(time => time + seconds))
   @check(edit world)
 }
@@ -534,17 +573,14 @@ fn Silences.check(edit self, edit world: World) {
 test "whatever people type, a seat is freed after just thirty silent minutes outside a meeting" (
   deeds: Deeds,
 ) {
-  var world = table_of_four(), silences = Silences {}
+  var world = World(4), silences = Silences {}
+  world.seat(4, "Oak")
   for deed in deeds + [:finish_meeting, :wait(:almost), :wait(:moment)] {
     match deed {
       :types(person, line) => if lines[line] != "quit" {
         silences.enter(edit world, person, lines[line])
       }
-      :takes_over(person) => if silences.by_person[person] is not none {
-        older = world.people[person].client.take() else panic("they have a seat")
-        silences.enter(edit world, person, "rejoin Oak {key_in(world.people[person].heard)}")
-        world.state.disconnect(edit world.tx, older)
-      }
+      :takes_over(person) => silences.take_over(edit world, person)
       :meet => for person in [0, 1, 2, 3, 0] { silences.enter(edit world, person, "start") }
       :finish_meeting => while silences.is_meeting { silences.wait(edit world, 120) }
       :wait(lull) => silences.wait(edit world, lull.seconds)
@@ -552,7 +588,9 @@ test "whatever people type, a seat is freed after just thirty silent minutes out
   }
 }
 
-// The tests below follow each key that's given out, and the results that it should show.
+// --- Results: each key that's given out is compared with a plain Ticket ---
+
+const quick_limits = TimeLimits { turn: 1s, keep: 40s, idle: forever }
 
 type Home = Int where 0 <= it < 2
 
@@ -569,67 +607,51 @@ type Events = List<Event> where it.size <= 40
 
 // `results` is what the table saw of this key's latest meeting, if that ended, `age` seconds ago.
 data Ticket {
+  owner: Size,
   home: Home,
-  key: Text,
-  client: ClientId?,
+  is_connected: Bool = true,
   is_in_meeting: Bool = false,
   results: Text = "",
   age: Int = 0,
 }
 
-type Valley {
-  state: State = State { time_limits: TimeLimits { turn: 1s, keep: 40s, idle: forever } },
-  tx: Tx = Tx.for_test(),
-  tickets: List<Ticket> = [],
+data Tickets { all: List<Ticket> = [] }
+
+fn Tickets.join(edit self, edit world: World, home: Home) {
+  owner = world.add_person()
+  if world.join(owner, "V{home}") { @all.push(Ticket { owner, home }) }
 }
 
-fn Valley.ask(edit self, client: ClientId, line: Str) -> Text {
-  _ = @state.take_outbox(client)
-  @state.run(edit @tx, client, command.parse(line)) catch reason {
-    @state.refuse(edit @tx, client, reason)
-  }
-
-  @state.take_outbox(client).text
-}
-
-fn Valley.join(edit self, home: Home) {
-  client = @state.connect(edit @tx)
-  reply = @ask(client, "join P{@tickets.size} V{home}")
-  rest = reply.cut_text("  rejoin V{home} ").1 else return
-  @tickets.push(Ticket { home, key: rest[..32], client })
-}
-
-fn Valley.start(edit self, n: Size) {
-  client = @tickets[n].client else return
-  var reply = @ask(client, "start")
+fn Tickets.start(edit self, edit world: World, n: Size) {
+  Ticket { owner, home, is_connected, .. } = @all[n]
+  if not is_connected { return }
+  var reply = world.enter(owner, "start")
   while reply.contains("at least four") {
-    _ = @ask(client, "invite")
-    reply = @ask(client, "start")
+    _ = world.enter(owner, "invite")
+    reply = world.enter(owner, "start")
   }
 
   if not reply.contains("calls the meeting to order") { return }
-  home = @tickets[n].home
-  for edit ticket in @tickets {
+  for edit ticket in @all {
     if ticket.home != home { continue }
-    ticket.is_in_meeting = ticket.client is not none
+    ticket.is_in_meeting = ticket.is_connected
     if ticket.is_in_meeting { ticket.results = "" }
   }
 }
 
-fn Valley.leave(edit self, n: Size, by_quit: Bool) {
-  client = @tickets[n].client.take() else return
-  if by_quit { _ = @ask(client, "quit") }
-  @state.disconnect(edit @tx, client)
+fn Tickets.leave(edit self, edit world: World, n: Size, by_quit: Bool) {
+  edit ticket = @all[n]
+  if not ticket.is_connected { return }
+  if by_quit { _ = world.enter(ticket.owner, "quit") } else { world.hang_up(ticket.owner) }
+  ticket.is_connected = false
 }
 
-fn Valley.wait_a_second(edit self) {
-  _ = tasks.sleep(1s)
-  for home in @state.villages_to_tick(Clock.monotonic()) { @state.tick(edit @tx, home) }
-  for edit ticket in @tickets { ticket.age += 1 }
-  for witness in copy @tickets {
-    heard = @state.take_outbox(witness.client else continue).text
-    ending = heard.cut_text("lays down the stick.\n").1 else continue
-    for edit ticket in @tickets {
+fn Tickets.wait_a_second(edit self, edit world: World) {
+  news = world.wait(1s)
+  for edit ticket in @all { ticket.age += 1 }
+  for witness in copy @all {
+    ending = news[witness.owner].cut_text("{last_pass}\n").1 else continue
+    for edit ticket in @all {
       if ticket.home != witness.home or not ticket.is_in_meeting { continue }
       ticket.results = ending.replace(" To meet again, type: start", "")
       ticket.age = 0
@@ -639,76 +661,78 @@ fn Valley.wait_a_second(edit self) {
 }
 
 // Expects just the results that this key is owed, and then its seat or the refusal.
-fn Valley.use_key(edit self, n: Size, home: Home) {
-  ticket = copy @tickets[n]
-  client = @state.connect(edit @tx)
-  reply = @ask(client, "rejoin V{home} {ticket.key}")
-  owed = if home == ticket.home and ticket.age < 40 { ticket.results } else { "" }
+fn Tickets.use_key(edit self, edit world: World, n: Size, home: Home) {
+  edit ticket = @all[n]
+  if home != ticket.home {
+    caller = world.add_person()
+    key = world.people[ticket.owner].key
+    expect world.enter(caller, "rejoin V{home} {key}") == "{wrong_key}\n"
+    expect world.people[caller].client is none
+    return
+  }
+
+  reply = world.come_back(ticket.owner)
+  owed = if ticket.age < 40 { ticket.results } else { "" }
   expect reply.starts_with(owed)
   answer = reply[owed.size..]
   expect not answer.contains(scores_heading) and not answer.contains(" wins")
 
-  if home != ticket.home or (ticket.client is none and not ticket.is_in_meeting) {
-    expect answer == "{wrong_key}\n" and @state.take_outbox(client).is_last
-  } else if ticket.client is not none {
-    expect answer.ends_with("You have P{n}'s seat again.\n")
+  if ticket.is_connected {
+    expect answer.ends_with("You have P{ticket.owner}'s seat again.\n")
+  } else if not ticket.is_in_meeting {
+    expect answer == "{wrong_key}\n" and world.people[ticket.owner].client is none
   }
 
-  if @state.is_seated(client) { @tickets[n].client = client }
+  if world.is_seated(ticket.owner) { ticket.is_connected = true }
 }
 
 test "whatever happens, a key shows just its latest meeting's results, for just their time" (
   events: Events,
 ) {
-  var valley = Valley {}
+  var world = World(0, quick_limits), tickets = Tickets {}
   opening: List<Event> = [:join(0), :join(0), :join(1), :start(0)]
   for event in opening + events + [:wait(:meeting)] {
-    count = valley.tickets.size
+    count = tickets.all.size
     match event {
-      :join(home) => valley.join(home)
-      :start(n) => valley.start(Int(n) % count)
-      :leave(n, by_quit) => valley.leave(Int(n) % count, by_quit)
-      :use_key(n, home) => valley.use_key(Int(n) % count, home)
-      :wait(gap) => for _ in 0..gap.seconds { valley.wait_a_second() }
+      :join(home) => tickets.join(edit world, home)
+      :start(n) => tickets.start(edit world, Int(n) % count)
+      :leave(n, by_quit) => tickets.leave(edit world, Int(n) % count, by_quit)
+      :use_key(n, home) => tickets.use_key(edit world, Int(n) % count, home)
+      :wait(gap) => for _ in 0..gap.seconds { tickets.wait_a_second(edit world) }
     }
 
     // Using a key could change what happens next, so this tries them all in a copy.
-    var trial = copy valley
-    for n in 0..trial.tickets.size {
-      for home in 0..2 { trial.use_key(n, home) }
+    var trial_world = copy world, trial = copy tickets
+    for n in 0..trial.all.size {
+      for home in 0..2 { trial.use_key(edit trial_world, n, home) }
     }
   }
 }
 
-// Has a village meet to its scores, in no time.
-fn Valley.meet(edit self, players: [ClientId]) {
-  _ = @ask(players[0], "start")
+// Has these four, who are seated together, meet to their scores in no time.
+fn World.meet(edit self, players: [Size]) {
+  _ = @enter(players[0], "start")
   var turn = 0
-  while not @ask(players[turn % 4], "pass P{(turn + 1) % 4}").contains(" wins") { turn += 1 }
-}
-
-// Returns four who have joined a village, and the line that would bring the first back.
-fn Valley.seat_four(edit self, village: Str) -> (List<ClientId>, Text) {
-  players = List.filled_by(4, _ => @state.connect(edit @tx))
-  replies = List.filled_by(4, seat => @ask(players[seat], "join P{seat} {village}"))
-  (players, replies[0].lines()[1])
+  while not @enter(players[turn % 4], "pass P{players[(turn + 1) % 4]}").contains(" wins") {
+    turn += 1
+  }
 }
 
 test "only the latest 1,000 meetings' results are kept, and they keep no village alive" {
-  var valley = Valley {}, ways_back = List<Text>()
-  (regulars, regulars_way_back) = valley.seat_four("Regular")
+  var world = World(8, quick_limits), ways_back = List<Text>()
+  (visitors, regulars) = ([Size(0), 1, 2, 3], [Size(4), 5, 6, 7])
+  for person in regulars { expect world.join(person, "Regular") }
   for n in 0..1000 {
     // The regulars' first meeting is the first to go, and has to leave them their second.
-    if n is 0 | 2 { valley.meet(regulars) }
-    (players, way_back) = valley.seat_four("V{n}")
-    valley.meet(players)
-    for client in players { valley.state.disconnect(edit valley.tx, client) }
-    ways_back.push(way_back)
+    if n is 0 | 2 { world.meet(regulars) }
+    world.seat(4, "V{n}")
+    world.meet(visitors)
+    for person in visitors { world.hang_up(person) }
+    ways_back.push(world.people[0].way_back())
   }
 
-  expect valley.state.villages.keys() == ["Regular"]
-  for n, way_back in ways_back + [regulars_way_back] {
-    client = valley.state.connect(edit valley.tx)
-    expect valley.ask(client, way_back).starts_with(scores_heading) == (n != 0)
+  expect world.state.villages.keys() == ["Regular"]
+  for n, way_back in ways_back + [world.people[regulars[0]].way_back()] {
+    expect world.enter(0, way_back).starts_with(scores_heading) == (n != 0)
   }
 }
