@@ -66,7 +66,7 @@ def check_flood(title, texts):
         for connection in connections:
             connection.close()
 
-    run(check, "--turn", "5s")
+    run(check, "--turn", "5s", stop_gently=False)
 
 
 async def check_hang_up(port):

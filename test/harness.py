@@ -1,5 +1,6 @@
-"""Starts the built server, and plays people over real sockets, for the scripts that time it."""
+"""Starts the built server, and plays people over real sockets, for all the Python scripts."""
 import asyncio
+import contextlib
 import ctypes
 import os
 import re
@@ -13,12 +14,18 @@ SO_ATTACH_FILTER, SO_DETACH_FILTER = 26, 27
 DROP_EVERYTHING = ctypes.create_string_buffer(struct.pack("HBBI", 0x06, 0, 0, 0))
 
 
-def run(check, *options):
-    """Calls `check` with the port of a new server."""
+def run(check, *options, stop_gently=True):
+    """Calls `check` with the port of a new server, which then has to stop when it's asked to.
+
+    A flooded server takes seconds over that, so without `stop_gently` it's just killed.
+    """
     command = [os.environ["PROGRAM"], "--listen", "127.0.0.1:0", *options]
     server = subprocess.Popen(command, stdout=subprocess.PIPE)
     try:
         asyncio.run(check(int(server.stdout.readline().split(b":")[-1])))
+        if stop_gently:
+            server.terminate()
+            server.wait(10)
     finally:
         server.kill()
         server.wait(10)
@@ -72,6 +79,13 @@ class Player:
     async def ask(self, line, pattern):
         self.send(line)
         return await self.read_to(pattern)
+
+    async def hang_up(self):
+        """Returns once the server has noticed."""
+        with contextlib.suppress(ConnectionError):
+            self.writer.write_eof()
+            await asyncio.wait_for(self.reader.read(), 20)
+        self.writer.close()
 
     def lose_network(self):
         program = struct.pack("HP", 1, ctypes.addressof(DROP_EVERYTHING))

@@ -1,18 +1,17 @@
 #!/usr/bin/env python3
 """Plays many whole meetings at once against the built server, over real sockets.
 
-Each board and score is compared with a referee that's written from the spec's words.
+Each board and score is compared with a referee that's written from the spec's words. The
+harness only carries lines, and the judging and scoring here use nothing of the program's.
 """
+import asyncio
 import copy
-import os
 import random
 import re
-import socket
-import subprocess
-from concurrent.futures import ThreadPoolExecutor
+
+from harness import Player, run
 
 VILLAGES = 40
-PORT = int(os.environ["PORT"])
 PROPOSALS = list("ABCD")
 RESULTS = {"stands": "stands", "falls": "fallen", "is deadlocked": "deadlocked"}
 VERBS = {result: verb for verb, result in RESULTS.items()}
@@ -29,30 +28,20 @@ def judge(objectors):
     }
 
 
-class Player:
-    def __init__(self, name, village):
-        self.name = name
+class Villager(Player):
+    """A player who keeps track of their own cards and hopes, and makes only legal moves."""
+
+    def __init__(self):
         self.cards = ["evidence"] * 3 + ["quarrel", "bargain"]
         self.hopes = None
-        self.socket = socket.create_connection(("127.0.0.1", PORT), timeout=30)
-        self.lines = self.socket.makefile(encoding="utf-8")
-        self.send(f"join {name} {village}")
-        self.read_to(f"{name} joins")
 
-    def send(self, line):
-        self.socket.sendall(f"{line}\n".encode())
+    async def read_to(self, pattern):
+        text = await super().read_to(f"^!|{pattern}")
+        assert not re.search("(?m)^!", text), text
+        return text
 
-    def read_to(self, marker):
-        text = ""
-        for line in self.lines:
-            assert not line.startswith("!"), line
-            text += line
-            if marker in line:
-                return text
-        raise EOFError(text)
-
-    def check_board(self, objectors):
-        text = self.read_to("> You hold the stick.")
+    async def check_board(self, objectors):
+        text = await self.read_to("> You hold the stick.")
         board = {point: state for state, point in re.findall(r"(?m)^  ([a-z]+) +(\w+)\. ", text)}
         assert board == judge(objectors), text
         hopes = re.findall(r"\((\d) to you if it (.*)\)", text)[-4:]
@@ -70,10 +59,10 @@ class Player:
         self.send(rng.choice([line, line.ljust(512, "x")]))
         return card
 
-    def play_and_take_back(self, objectors, rng):
+    async def play_and_take_back(self, objectors, rng):
         trial = copy.deepcopy(objectors)
         self.cards.append(self.play(trial, rng.choice(list(objectors)), rng))
-        self.read_to("> Now")
+        await self.read_to("> Now")
 
         before, after = judge(trial), judge(objectors)
         changes = [f"{p} {VERBS[after[p]]}." for p in reversed(after) if after[p] != before[p]]
@@ -81,18 +70,19 @@ class Player:
         if changes:
             news.append("  " + " ".join(changes))
         self.send("undo\nboard")
-        text = self.read_to("> You hold the stick.")
+        text = await self.read_to("> You hold the stick.")
         assert text.splitlines()[:-1] == news, text
-        self.check_board(objectors)
+        await self.check_board(objectors)
 
 
-def play_meeting(seed):
+async def play_meeting(port, seed):
     rng = random.Random(seed)
-    players = [Player(f"Villager{seat:08}", f"v{seed}") for seat in range(4 + seed % 5)]
+    names = [f"Villager{seat:08}" for seat in range(4 + seed % 5)]
+    players = [await Villager.join(port, name, f"v{seed}") for name in names]
     players[0].send("start")
     for player in players:
-        player.read_to("Your cards")
-    [holder] = [player for player in players if player.read_to("the stick").startswith("> You")]
+        await player.read_to("Your cards")
+    [holder] = [each for each in players if (await each.read_to("the stick")).startswith("> You")]
     holder.send("board")
 
     objectors = {point: set() for point in PROPOSALS}
@@ -100,9 +90,9 @@ def play_meeting(seed):
         heard = []
         for _ in players:
             heard.append(holder)
-            holder.check_board(objectors)
+            await holder.check_board(objectors)
             if rng.random() < 0.5:
-                holder.play_and_take_back(objectors, rng)
+                await holder.play_and_take_back(objectors, rng)
 
             # The first five villages always answer the latest argument, for the deepest debates.
             points = list(objectors)
@@ -112,10 +102,10 @@ def play_meeting(seed):
             holder.send(f"pass {chosen.name}" if waiting or round_number < 4 else "pass")
             holder = chosen
 
-    check_scores(heard, judge(objectors))
+    await check_scores(heard, judge(objectors))
 
 
-def check_scores(last_round, final):
+async def check_scores(last_round, final):
     wanted = {tuple(result for _, result in player.hopes) for player in last_round}
     assert len(wanted) == len(last_round)
     scores = {
@@ -131,7 +121,7 @@ def check_scores(last_round, final):
     placings = sorted(scores.items(), key=lambda placing: -placing[1])
     is_tied = placings[0][1] == placings[1][1]
     for player in last_round:
-        text = player.read_to(" wins")
+        text = await player.read_to(" wins")
         shown = re.findall(r"(?m)^  (Villager\d+) +(\d+) ", text)
         assert [(name, int(score)) for name, score in shown] == placings, text
         assert f"{max(scores, key=scores.get)} wins" in text, text
@@ -149,16 +139,8 @@ def revealed(hopes, final):
     ]
 
 
-def main():
-    command = [os.environ["PROGRAM"], "--listen", f"127.0.0.1:{PORT}"]
-    server = subprocess.Popen(command, stdout=subprocess.PIPE)
-    try:
-        assert server.stdout.readline().startswith(b"listening")
-        with ThreadPoolExecutor(20) as pool:
-            list(pool.map(play_meeting, range(VILLAGES)))
-    finally:
-        server.terminate()
-        server.wait(10)
+async def check(port):
+    await asyncio.gather(*(play_meeting(port, seed) for seed in range(VILLAGES)))
 
 
-main()
+run(check)
