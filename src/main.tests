@@ -345,6 +345,28 @@ test "nobody is dropped for silence in a meeting, and it's counted again from th
 
 // --- Playing a meeting ---
 
+test "the first game in README.md can be played as it says, whoever opens" with scenarios {
+  with_server(() => {
+    expect send("Ann", "join Ann").ends_with("Ann joins Greenhollow. Here now: Ann.\n")
+    for name in ["Alder", "Birch", "Cedar"] {
+      expect send("Ann", "invite").starts_with("{name} joins Greenhollow.")
+    }
+
+    opening = scenarios.write_bytes_until(
+      "Ann",
+      "start\n",
+      10s,
+      reply => reply.bytes().contains("> You have 120s."),
+    )
+    expect opening.bytes().starts_with("Ann calls the meeting to order.")
+    reply = send("Ann", "play evidence A")
+    expect reply.starts_with("Ann plays evidence against A: ")
+    offered = reply.cut_text("pass to ").1?.words().first() else panic("the prompt offers a name")
+    name = offered.trim_suffix(".")
+    expect send("Ann", "pass {name}").starts_with("Ann hands the stick to {name}.\n")
+  })
+}
+
 test "a meeting needs four, and nobody joins or restarts it once it has begun" with scenarios {
   with_server(() => {
     expect send("Eve", "start").contains("! Take a seat first")
